@@ -3,7 +3,7 @@
 // The upper bound is far above any real wafer, and keeps the arithmetic exact.
 pub type Millimeters = Hundredths where 0 <= it <= 10_000
 pub type Length = Millimeters where it > 0
-type Hundredths = Decimal(2)
+pub type Hundredths = Decimal(2)
 
 pub type BlocksPerDie = Int where 1 <= it <= 1_000_000_000
 
