@@ -1,0 +1,145 @@
+// The flash itself: how worn each block is, and which block each logical page lives in.
+//
+// A policy can only change it by `write` and `erase`, so no policy can break its rules.
+import idmap { Groups, Id, IdMap }
+import ./endurance { EraseLimit }
+
+pub type PagesPerBlock = Int where 1 <= it <= 1_000_000_000
+
+pub data Block {
+  number: Size,
+  limit: EraseLimit,
+  erases: Size = 0,
+  written: Size = 0,  // pages written since the last erase, whether or not they're still valid
+}
+
+// A logical page. Its contents don't affect wear, so it has none.
+pub data Page {}
+
+pub type Flash {
+  pub readonly pages_per_block: PagesPerBlock,
+  pub readonly live: IdMap<Block>,
+  pub readonly retired: Map<Id<Block>, Block>,
+  pub readonly pages: IdMap<Page>,
+  homes: Groups<Block, Page>,
+}
+  // A block is retired exactly when its erases reach its limit.
+  claim every id: Id<Block> {
+    if @live.get(id) is some(block) { block.erases < block.limit }
+  }
+  claim every id, block in @retired { block.erases == block.limit and not @live.has(id) }
+
+  // A retired block stays just as it was, so it's never erased or written again.
+  claim every method {
+    every id, block in old @retired { @retired.get(id) == block }
+  }
+
+  // Every logical page lives in a live block. `Groups` can't give it a second one.
+  claim @homes.joins(@live, @pages)
+  claim every page: Id<Page> {
+    if @pages.has(page) { @homes.owner_of(page) is not none }
+  }
+  claim every method { identical(@pages, old @pages) }
+
+// Returns unworn flash with a block for each limit. The logical pages fill the first blocks.
+pub fn Flash.new(limits: [EraseLimit], pages_per_block: PagesPerBlock, page_count: Size) -> Flash {
+  require page_count <= limits.size * pages_per_block
+  claim result.live.size() == limits.size and result.retired.is_empty()
+  claim result.pages.size() == page_count
+  claim every id: Id<Block> {
+    if result.live.get(id) is some(block) { is_new(block, limits) }
+  }
+
+  var live = IdMap<Block>.new(), pages = IdMap<Page>.new(), homes = Groups<Block, Page>.new()
+  for number, limit in limits {
+    invariant live.size() == number and pages.size() == min(page_count, number * pages_per_block)
+    invariant every id: Id<Block> {
+      if live.get(id) is some(block) { is_new(block, limits) }
+    }
+
+    invariant homes.joins(live, pages)
+    invariant every page: Id<Page> {
+      if pages.has(page) { homes.owner_of(page) is not none }
+    }
+
+    written = min(pages_per_block, page_count - pages.size())
+    home = live.add(Block { number, limit, written })
+    for filled in 0..written {
+      invariant pages.size() == min(page_count, number * pages_per_block) + filled
+      invariant homes.joins(live, pages)
+      invariant every page: Id<Page> {
+        if pages.has(page) { homes.owner_of(page) is not none }
+      }
+
+      homes.put(home, pages.add(Page {}))
+    }
+  }
+
+  Flash { pages_per_block, live, retired: Map(), pages, homes }
+}
+
+spec fn is_new(block: Block, limits: [EraseLimit]) -> Bool {
+  block.erases == 0 and block.number < limits.size and block.limit == limits[block.number]
+}
+
+pub fn Flash.home_of(self, page: Id<Page>) -> Id<Block> {
+  require @pages.has(page)
+  claim never panics
+  claim @live.has(result) and @valid_pages(result).has(page)
+
+  @homes.owner_of(page) else panic("every page has a home")
+}
+
+// Returns the logical pages that live in a block.
+pub fn Flash.valid_pages(self, block: Id<Block>) -> [Id<Page>] { @homes.members_of(block) }
+
+// Returns how many more pages a block can take before it has to be erased.
+pub fn Flash.room_in(self, block: Id<Block>) -> Int { @pages_per_block - @live.at(block).written }
+
+// Writes a logical page to a block. Its old copy goes stale, and takes up room until it's erased.
+pub fn Flash.write(edit self, page: Id<Page>, block: Id<Block>) {
+  require @pages.has(page), @live.has(block), @room_in(block) > 0
+  claim @homes.owner_of(page) == block
+  claim every other: Id<Page> {
+    other == page or @homes.owner_of(other) == (old @homes).owner_of(other)
+  }
+
+  // Writing doesn't wear or retire any block.
+  claim every id: Id<Block> { @wear_of(id) == (old self).wear_of(id) }
+
+  @homes.put(block, page)
+  @live.at(block).written += 1
+}
+
+// Erases a block that holds no valid page, and retires it if that was its last erase.
+pub fn Flash.erase(edit self, block: Id<Block>) {
+  require @live.has(block), @valid_pages(block).is_empty()
+  claim (old self).wear_of(block) is some((before, limit))
+    and @wear_of(block) is some((after, same_limit))
+    and after == before + 1
+    and same_limit == limit
+  claim every other: Id<Block> {
+    other == block or @wear_of(other) == (old self).wear_of(other)
+  }
+
+  claim identical(@homes, old @homes)
+
+  erased = Block { ..@live.at(block), erases: @live.at(block).erases + 1, written: 0 }
+  if erased.erases == erased.limit {
+    _ = @live.remove(block)
+    @retired[block] = erased
+  } else {
+    @live.at(block) = erased
+  }
+}
+
+// The erase count and the limit of a block, whether it's live or retired.
+spec fn Flash.wear_of(self, id: Id<Block>) -> (Int, Int)? {
+  block = try (@live.get(id) else @retired.get(id))
+  (block.erases, block.limit)
+}
+
+// Returns every block, live or retired, in the order of their numbers.
+pub fn Flash.blocks(self) -> List<Block> {
+  (@live.values + @retired.values()).sorted_by(block => block.number)
+}
