@@ -12,3 +12,12 @@
 5. At every moment, each logical page lives in exactly one live block.
 6. The comparison is fair: every policy gets the same blocks and the same writes, and the same options give the same results.
 7. The table and the maps show what happened in the replay.
+
+## Other rules
+- Only whole dies are made. The grid is centered on a die or between two, along each axis, whichever fits the most.
+- Blocks are numbered across the dies: the first block of every die, then the second, and so on. The lowest number breaks every tie.
+- The drive starts unworn and full. The logical pages fill the lowest blocks, hot pages first, and that costs no writes or erases.
+- The host's writes and the pages that garbage collection moves go to separate open blocks. Each opens the least worn free block.
+- When the host needs a block, the drive collects garbage until more than its reserve is free, or nothing more can be collected. The reserve is a quarter of the live spare blocks, and at least two.
+- It collects the closed block with the fewest valid pages, and of those the least worn, if that block has a stale page and its valid pages fit elsewhere.
+- The drive is worn out when the host needs a block and garbage collection can't leave two free. Its pages can still be read. Several losses in a row can cause that while spare blocks remain.
