@@ -25,7 +25,8 @@ pub type Drive {
   ids: List<Id<Block>>,  // by block number
   free: Ranking,         // free blocks, by wear
   free_count: Size = 0,
-  victims: Ranking,  // closed blocks, by valid pages and then by wear
+  victims: Ranking,   // closed blocks, by valid pages and then by wear
+  youngest: Ranking,  // closed blocks, by wear
   // Moved pages tend to be cold, so they're kept apart from the host's.
   open_for_host: Id<Block>? = none,
   open_for_moves: Id<Block>? = none,
@@ -42,6 +43,7 @@ pub fn Drive.new(geometry: Geometry, leveling: Leveling) -> Drive {
     ids,
     free: Ranking(ids.size),
     victims: Ranking(ids.size),
+    youngest: Ranking(ids.size),
   }
 
   for id in ids {
@@ -88,7 +90,32 @@ fn Drive.collect(edit self, victim: Id<Block>) {
     @moves += 1
   }
 
-  if @erase(victim) { @release(victim) }
+  if not @erase(victim) { return }
+  if @swap_partner(victim) is some(younger) { @swap(victim, younger) } else { @release(victim) }
+}
+
+// Returns the least worn closed block, if the policy wants its data in the one that was just
+// erased.
+fn Drive.swap_partner(self, erased: Id<Block>) -> Id<Block>? {
+  younger = @ids[try @youngest.first()]
+  if @flash.valid_pages(younger).is_empty() { return none }
+  if @leveling.should_swap(@flash.live.at(erased), @flash.live.at(younger)) {
+    younger
+  } else {
+    none
+  }
+}
+
+// Moves cold data to a worn block, which can then rest, and frees the younger block that held it.
+fn Drive.swap(edit self, worn: Id<Block>, younger: Id<Block>) {
+  @unrank(younger)
+  while @flash.valid_pages(younger).last() is some(page) {
+    @flash.write(page, worn)
+    @moves += 1
+  }
+
+  @close(worn)
+  if @erase(younger) { @release(younger) }
 }
 
 // Returns false if that erase retired the block.
@@ -121,9 +148,15 @@ fn Drive.release(edit self, block: Id<Block>) {
   @free_count += 1
 }
 
-fn Drive.close(edit self, block: Id<Block>) { @rank_as_victim(block) }
+fn Drive.close(edit self, block: Id<Block>) {
+  @rank_as_victim(block)
+  @youngest.put(@number_of(block), @wear_of(block))
+}
 
-fn Drive.unrank(edit self, block: Id<Block>) { @victims.remove(@number_of(block)) }
+fn Drive.unrank(edit self, block: Id<Block>) {
+  @victims.remove(@number_of(block))
+  @youngest.remove(@number_of(block))
+}
 
 fn Drive.rank_as_victim(edit self, block: Id<Block>) {
   score = @flash.valid_pages(block).size * (most_wear + 1) + @wear_of(block)

@@ -1,5 +1,5 @@
 import random
-import ./policy { Policy }
+import ./policy { Policy, WearGap }
 
 type SmallLimit = Int where 1 <= it <= 12
 type SmallCount = Int where 1 <= it <= 4
@@ -11,6 +11,7 @@ data Sample {
   data_blocks: SmallCount,
   extra_spares: SmallCount,
   policy: Policy,
+  gap: WearGap,
   seed: u8,
 }
 
@@ -23,7 +24,7 @@ fn Sample.geometry(self) -> Geometry {
   }
 }
 
-fn Sample.leveling(self) -> Leveling { Leveling { policy: @policy } }
+fn Sample.leveling(self) -> Leveling { Leveling { policy: @policy, nominal: 6, gap: @gap } }
 
 // Low pages are much hotter than high ones.
 fn Sample.pick_page(self, edit rng: random.Rng) -> Size {
@@ -57,7 +58,7 @@ test "the rules hold after every write, and after the drive wears out" (sample: 
 
 test "a loss is dated by the writes that came before it" {
   geometry = Geometry { limits: [1, 9, 9, 9, 9], pages_per_block: 1, data_blocks: 1 }
-  var drive = Drive(geometry, Leveling { policy: :greedy })
+  var drive = Drive(geometry, Leveling { policy: :greedy, nominal: 9, gap: 5 })
 
   // Two writes leave two blocks free, so the third starts by collecting block 0.
   expect drive.write(0) and drive.write(0) and drive.losses.is_empty()
@@ -67,7 +68,7 @@ test "a loss is dated by the writes that came before it" {
 // Rewrites one page of a drive whose other pages never change, and returns each block's erases.
 fn erases_after_hammering(chosen: Policy) -> List<Size> {
   geometry = Geometry { limits: List.filled(8, 1000), pages_per_block: 1, data_blocks: 3 }
-  var drive = Drive(geometry, Leveling { policy: chosen })
+  var drive = Drive(geometry, Leveling { policy: chosen, nominal: 1000, gap: 1 })
   for _ in 0..602 { expect drive.write(0) }
   drive.flash.blocks().map(block => block.erases)
 }
@@ -75,4 +76,23 @@ fn erases_after_hammering(chosen: Policy) -> List<Size> {
 test "dynamic leveling spreads erases over the blocks that hold no cold data" {
   expect erases_after_hammering(:greedy) == [300, 0, 0, 299, 0, 0, 0, 0]
   expect erases_after_hammering(:dynamic) == [100, 0, 0, 100, 100, 100, 100, 99]
+}
+
+test "static leveling also wears the blocks that held cold data" {
+  erases = erases_after_hammering(:static).sorted()
+  expect erases[7] - erases[0] <= 12  // The gap is 10 erases.
+}
+
+// Returns the writes before the first loss, on a drive whose blocks have very different limits.
+fn first_loss(chosen: Policy) -> Size {
+  limits: List<EraseLimit> = [100, 300, 200, 200, 300, 100, 200, 200]
+  geometry = Geometry { limits, pages_per_block: 1, data_blocks: 3 }
+  var drive = Drive(geometry, Leveling { policy: chosen, nominal: 200, gap: 5 })
+  while drive.losses.is_empty() and drive.write(0) {}
+  drive.losses[0]
+}
+
+test "static leveling is limited by the weakest block, and aware leveling by all of them" {
+  expect 700 < first_loss(:static) < 8 * 100 + 80
+  expect 1400 < first_loss(:aware) < 1600
 }
