@@ -22,3 +22,4 @@
 - It collects the closed block with the fewest valid pages, and of those the least worn, if that block has a stale page and its valid pages fit elsewhere.
 - The drive is worn out when the host needs a block and garbage collection can't leave two free. Its pages can still be read. Several losses in a row can cause that while spare blocks remain.
 - Under `static` and `aware`, a block that was just collected takes over the data of the least worn closed block, if that has any and their wear differs by more than the gap. It's then closed, full or not, and the other is erased.
+- A loss is dated by the number of host writes that were finished before it. One write can lose several blocks, so a replay that stops at the tenth loss may have retired more.

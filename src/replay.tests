@@ -1,0 +1,88 @@
+import ./endurance { EraseLimit }
+import ./model { Model, ModelBlock }
+import ./policy { WearGap }
+import ./workload { Percent }
+
+type SmallLimit = Int where 1 <= it <= 9
+type PageCount = Int where 1 <= it <= 4
+type DataBlocks = Int where 2 <= it <= 8
+type SpareBlocks = Int where 3 <= it <= 24
+
+data Sample {
+  limits: [SmallLimit; 32],
+  pages_per_block: PageCount,
+  data_blocks: DataBlocks,
+  spare_blocks: SpareBlocks,
+  hot_writes: Percent,
+  length: u8?,
+  gap: WearGap,
+  seed: u64,
+}
+
+fn Sample.trial(self) -> Trial {
+  Trial {
+    geometry: Geometry {
+      limits: List.filled_by(@data_blocks + @spare_blocks, number => @limits[number]),
+      pages_per_block: @pages_per_block,
+      data_blocks: @data_blocks,
+    },
+    workload: Workload(u32(@data_blocks * @pages_per_block), 50, @hot_writes, @seed),
+    length: @length.map(length => Size(length)),
+  }
+}
+
+fn expect_same_as_model(trial: Trial, leveling: Leveling) {
+  var plain = Model {
+    policy: leveling.policy.name,
+    nominal: leveling.nominal,
+    gap: leveling.gap,
+    pages_per_block: trial.geometry.pages_per_block,
+    data_blocks: trial.geometry.data_blocks,
+    blocks: trial.geometry.limits.map(limit => ModelBlock { limit }),
+  }
+
+  plain.fill()
+
+  // The stream is made here without knowing the policy, so each policy has to get the same one.
+  var stream = trial.workload.stream()
+  var ending: Ending = if trial.length is none { :tenth_loss } else { :end_of_stream }
+  while if trial.length is some(length) { plain.writes < length } else { plain.losses.size < 10 } {
+    if not plain.write(stream.next_page()) {
+      ending = :worn_out
+      break
+    }
+  }
+
+  outcome = trial.run(leveling)
+  expect outcome.blocks.map(block => (Int(block.limit), Int(block.erases)))
+    == plain.blocks.map(block => (block.limit, block.erases))
+  expect outcome.losses.map(loss => Int(loss)) == plain.losses
+  expect outcome.writes == plain.writes and outcome.moves == plain.moves
+  expect outcome.ending == ending and outcome.policy == leveling.policy
+}
+
+test "a replay agrees with a plain model" (sample: Sample, chosen: Policy) {
+  expect_same_as_model(sample.trial(), Leveling { policy: chosen, nominal: 5, gap: sample.gap })
+}
+
+fn larger_trial(length: Size?) -> Trial {
+  limits: List<EraseLimit> = List.filled_by(48, number => 15 + number * 7 % 20)
+  Trial {
+    geometry: Geometry { limits, pages_per_block: 4, data_blocks: 24 },
+    workload: Workload(96, 20, 90, 1),
+    length,
+  }
+}
+
+test "a longer replay agrees with the model, however it ends" {
+  leveling = Leveling { policy: each(Policy.all), nominal: 25, gap: 10 }
+  expect_same_as_model(larger_trial(each(none, some(1000), some(1_000_000))), leveling)
+}
+
+test "a stream of a fixed length goes on past the tenth loss, until the drive is worn out" {
+  leveling = Leveling { policy: :static, nominal: 25, gap: 10 }
+  to_tenth = larger_trial(none).run(leveling)
+  to_end = larger_trial(1_000_000).run(leveling)
+  expect to_tenth.ending == :tenth_loss and to_end.ending == :worn_out
+  expect to_end.losses.size > 10 and to_end.losses[..10] == to_tenth.losses[..10]
+}
