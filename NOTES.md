@@ -23,3 +23,4 @@
 - The drive is worn out when the host needs a block and garbage collection can't leave two free. Its pages can still be read. Several losses in a row can cause that while spare blocks remain.
 - Under `static` and `aware`, a block that was just collected takes over the data of the least worn closed block, if that has any and their wear differs by more than the gap. It's then closed, full or not, and the other is erased.
 - A loss is dated by the number of host writes that were finished before it. One write can lose several blocks, so a replay that stops at the tenth loss may have retired more.
+- The numbers of data blocks and of hot pages are rounded down. A drive with no data block or fewer than three spare ones is refused, and so are writes for hot or cold pages when there are none.

@@ -1,7 +1,9 @@
 // Turns the quality of a block's silicon into the number of erases that it survives.
 
-// The upper bound is far above any real flash, and keeps the arithmetic exact.
-pub type EraseLimit = Int where 1 <= it <= 1_000_000_000
+// This is far above any real flash, and keeps the arithmetic exact.
+pub const highest_limit = 1_000_000_000
+
+pub type EraseLimit = Int where 1 <= it <= highest_limit
 
 pub const best_quality = 10_000
 

@@ -11,7 +11,7 @@ pub table Policy | moves_cold_data: Bool | summary: Str {
 }
 
 // No block's wear is above this, since no limit is.
-pub const most_wear = 1_000_000_000
+pub const most_wear = endurance.highest_limit
 
 // A difference in wear, as a percentage of the nominal endurance.
 pub type WearGap = Int where 0 <= it <= 100

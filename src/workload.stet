@@ -5,7 +5,7 @@ pub type Hundredths = Decimal(2)
 pub type Percent = Hundredths where 0 <= it <= 100
 
 // 100 percent, in a Percent's units.
-const whole = 10_000
+pub const whole = 10_000
 
 // The hot pages are the first ones. Each write picks the hot or the cold pages, and then any one of
 // them with equal chance.

@@ -1,0 +1,74 @@
+// The command line.
+import cli
+import ./endurance { Endurance, EraseLimit, Variation }
+import ./flash { PagesPerBlock }
+import ./policy { Policy, WearGap }
+import ./study { Request }
+import ./wafer { BlocksPerDie, Length, Millimeters, Wafer }
+import ./workload { Percent }
+
+// Compares wear-leveling policies on a wafer of flash whose blocks don't all wear out alike.
+pub data Options {
+  wafer: Length = 200,  // the wafer's diameter
+  edge: Millimeters = 3,  // the width of the rim that has no dies
+  die_width: Length = 20,  // the width of a die
+  die_height: Length = 20,  // the height of a die
+  blocks_per_die: BlocksPerDie = 36,  // erase blocks on each die
+  pages_per_block: PagesPerBlock = 16,  // pages in each block
+  endurance: EraseLimit = 1000,  // the erase limit of a nominal block
+  min_endurance: EraseLimit?,  // the lowest limit (default: half the nominal one)
+  max_endurance: EraseLimit?,  // the highest limit (default: twice the nominal one)
+  variation: Variation = 40,  // how far the process can move a limit from the nominal one
+  wafer_seed: u64 = 1,  // chooses the pattern of variation
+  spare: Percent = 20,  // the share of blocks beyond those that the logical pages fill
+  hot_pages: Percent = 20,  // the share of logical pages that are hot
+  hot_writes: Percent = 99.9,  // the share of writes that go to hot pages
+  workload_seed: u64 = 1,  // chooses the stream of writes
+  writes: Size?,  // the length of the stream (default: until the tenth loss)
+  policy: List<Policy>,  // a policy to compare (default: all)
+  // the difference in wear at which cold data moves, as a share of --endurance
+  wear_gap: WearGap = 5,
+}
+  where (min_endurance else endurance) <= endurance, "--min-endurance is above --endurance",
+    (max_endurance else endurance) >= endurance, "--max-endurance is below --endurance"
+
+pub Options is cli.Cli {
+  wafer as "--wafer MM",
+  edge as "--edge MM",
+  die_width as "--die-width MM",
+  die_height as "--die-height MM",
+  min_endurance as "--min-endurance N",
+  variation as "--variation PERCENT",
+  spare as "--spare PERCENT",
+  hot_pages as "--hot-pages PERCENT",
+  hot_writes as "--hot-writes PERCENT",
+  policy as "-p --policy",
+  wear_gap as "--wear-gap PERCENT"
+}
+
+pub fn Options.request(self) -> Request {
+  Request {
+    layout: Wafer {
+      diameter: @wafer,
+      edge: @edge,
+      die_width: @die_width,
+      die_height: @die_height,
+      blocks_per_die: @blocks_per_die,
+    },
+    rating: Endurance {
+      nominal: @endurance,
+      minimum: @min_endurance else @endurance.ceil_div(2),
+      maximum: @max_endurance else min(2 * @endurance, endurance.highest_limit),
+      variation: @variation,
+    },
+    wafer_seed: @wafer_seed,
+    pages_per_block: @pages_per_block,
+    spare: @spare,
+    hot_pages: @hot_pages,
+    hot_writes: @hot_writes,
+    workload_seed: @workload_seed,
+    length: @writes,
+    policies: Set.of(if @policy.is_empty() { Policy.all[..] } else { @policy[..] }).keys(),
+    gap: @wear_gap,
+  }
+}

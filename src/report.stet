@@ -1,0 +1,81 @@
+// Puts a study's results in words and in a table.
+import unicode
+import ./flash { Block }
+import ./replay { Outcome }
+import ./study { Study }
+
+// Returns the share of these blocks' erases that they have yet to use, from 0 to 1.
+pub fn life_left(blocks: [Block]) -> F64 {
+  F64(blocks.sum(block => block.limit - block.erases)) / F64(blocks.sum(block => block.limit))
+}
+
+pub fn percent(share: F64, places: Int) -> Text { "{(100.0 * share).to_fixed(places)}%" }
+
+// Returns the writes before the policy lost its nth block, or a dash if it lost fewer.
+pub fn loss(outcome: Outcome, nth: Int) -> Text {
+  outcome.losses.get(nth - 1).map(writes => writes.with_commas()) else "-"
+}
+
+// Pages written to flash, for each page that the host wrote.
+fn amplification(outcome: Outcome) -> Text {
+  if outcome.writes == 0 { return "-" }
+  (F64(outcome.writes + outcome.moves) / F64(outcome.writes)).to_fixed(2)
+}
+
+// Returns the table's heading, and then a row for each policy.
+pub fn rows(outcomes: [Outcome]) -> List<List<Text>> {
+  var all: List<List<Text>> = [
+    [
+      "policy", "first loss", "tenth loss", "writes", "retired", "life left", "write amp",
+      "stopped at",
+    ],
+  ]
+  for outcome in outcomes {
+    all.push([
+      outcome.policy.name,
+      loss(outcome, 1),
+      loss(outcome, 10),
+      outcome.writes.with_commas(),
+      outcome.losses.size.with_commas(),
+      percent(life_left(outcome.blocks), 1),
+      amplification(outcome),
+      outcome.ending.text,
+    ])
+  }
+
+  all
+}
+
+// Returns the lowest and the highest erase limit on the wafer.
+pub fn limit_range(results: Study) -> (Int, Int) {
+  limits = results.trial.geometry.limits
+  (limits.min() else panic("a wafer has blocks"), limits.max() else panic("a wafer has blocks"))
+}
+
+pub fn describe_wafer(results: Study) -> Text {
+  (lowest, highest) = limit_range(results)
+  dies = results.layout.die_count().with_noun("die", "dies")
+  blocks = results.sites.size.with_commas()
+  "{dies}, {blocks} blocks, erase limits from {lowest.with_commas()} to {highest.with_commas()}"
+}
+
+pub fn describe_workload(results: Study) -> Text {
+  load = results.trial.workload
+  pages = load.page_count().with_noun("logical page", "logical pages")
+  share = load.hot_writes.text().without_trailing_zeros()
+  "{pages}, with {share}% of the writes going to {load.hot_pages.with_commas()} of them"
+}
+
+pub fn text(results: Study) -> Text {
+  lines = unicode.format_table(rows(results.outcomes), [
+    :left,
+    :right,
+    :right,
+    :right,
+    :right,
+    :right,
+    :right,
+    :left,
+  ])
+  "{describe_wafer(results)}\n{describe_workload(results)}\n\n{lines}"
+}

@@ -1,0 +1,73 @@
+// Turns what the engineer asked for into a wafer, a drive and a workload, and runs each policy.
+import cores
+import ./drive { Geometry, min_spare_blocks }
+import ./endurance { Endurance }
+import ./flash { PagesPerBlock }
+import ./policy { Leveling, Policy, WearGap }
+import ./process { Site }
+import ./replay { Outcome, Trial }
+import ./wafer { Wafer }
+import ./workload { Percent, Workload }
+
+pub data Request {
+  layout: Wafer,
+  rating: Endurance,
+  wafer_seed: u64,
+  pages_per_block: PagesPerBlock,
+  spare: Percent,
+  hot_pages: Percent,
+  hot_writes: Percent,
+  workload_seed: u64,
+  length: Size?,
+  policies: List<Policy>,
+  gap: WearGap,
+}
+
+// A block's number is the position of its site.
+pub data Study { layout: Wafer, sites: List<Site>, trial: Trial, outcomes: List<Outcome> }
+
+pub table Problem | message: LogLine {
+  no_dies         | "no whole die fits on the wafer"
+  too_large       | "the wafer has more than 4,294,967,295 pages, which is too many to simulate"
+  too_few_spares  | "a drive needs at least 3 spare blocks, so raise --spare or add blocks"
+  no_data         | "no block is left for data, so lower --spare or add blocks"
+  no_hot_pages    | "there are hot writes but no hot page, so raise --hot-pages"
+  no_cold_pages   | "there are cold writes but no cold page, so lower --hot-pages"
+}
+
+pub fn Request.run(self) -> Study {
+  data_blocks = @data_blocks()
+  page_count = u32(data_blocks * @pages_per_block)
+  writes = Workload(page_count, @hot_pages, @hot_writes, @workload_seed) catch e {
+    fail match e {
+      :no_hot_pages => Problem.no_hot_pages
+      :no_cold_pages => Problem.no_cold_pages
+    }
+  }
+
+  sites = process.fabricate(@layout, @rating, @wafer_seed)
+  limits = sites.map(site => site.limit)
+  geometry = Geometry { limits, pages_per_block: @pages_per_block, data_blocks }
+  trial = Trial { geometry, workload: writes, length: @length }
+  levelings =
+    @policies.map(chosen => Leveling { policy: chosen, nominal: @rating.nominal, gap: @gap })
+  outcomes = cores.map(levelings, leveling => trial.run(leveling))
+  Study { layout: @layout, sites, trial, outcomes }
+}
+
+// Returns how many blocks the logical pages fill, which is rounded down.
+fn Request.data_blocks(self) -> Size {
+  dies = @layout.die_count()
+  if dies == 0 { fail Problem.no_dies }
+
+  // An IdMap holds no more values than this.
+  if i128(dies) * @layout.blocks_per_die * @pages_per_block > u32.max_value() {
+    fail Problem.too_large
+  }
+
+  blocks = dies * @layout.blocks_per_die
+  data_blocks = blocks * (workload.whole - @spare.units) / workload.whole
+  if data_blocks == 0 { fail Problem.no_data }
+  if blocks - data_blocks < min_spare_blocks { fail Problem.too_few_spares }
+  data_blocks
+}
