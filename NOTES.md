@@ -24,3 +24,4 @@
 - Under `static` and `aware`, a block that was just collected takes over the data of the least worn closed block, if that has any and their wear differs by more than the gap. It's then closed, full or not, and the other is erased.
 - A loss is dated by the number of host writes that were finished before it. One write can lose several blocks, so a replay that stops at the tenth loss may have retired more.
 - The numbers of data blocks and of hot pages are rounded down. A drive with no data block or fewer than three spare ones is refused, and so are writes for hot or cold pages when there are none.
+- A map replaces a file of the same name. Other files in the folder are left alone, including maps of policies that this run didn't compare.

@@ -13,6 +13,8 @@ pub data Block {
   written: Size = 0,  // pages written since the last erase, whether or not they're still valid
 }
 
+pub fn Block.is_retired(self) -> Bool { @erases == @limit }
+
 // A logical page. Its contents don't affect wear, so it has none.
 pub data Page {}
 

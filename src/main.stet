@@ -1,10 +1,19 @@
-// wearmap [OPTIONS]
+// wearmap --out FOLDER [OPTIONS]
 //
 // Exits with 2 if the options are wrong, and with 3 if the results can't be written.
 import cli
 import io
+import ./figures
 import ./options { Options }
 import ./report
+import ./study { Study }
+
+// The table comes first, so that a long run isn't wasted if the maps can't be saved.
+fn publish(results: Study, folder: Path) {
+  io.write_stdout(report.text(results))
+  io.make_folders(folder)
+  for figure in figures.all(results) { io.save("{folder}/{figure.file_name}", figure.svg.xml()) }
+}
 
 fn main() -> u8 {
   given = cli.read<Options>("wearmap") catch e { return cli.report(e) }
@@ -12,6 +21,6 @@ fn main() -> u8 {
     return cli.report(cli.invalid("wearmap", problem.message))
   }
 
-  io.write_stdout(report.text(results)) catch e { return io.report(3, "wearmap: {e}") }
+  publish(results, given.out.path()) catch e { return io.report(3, "wearmap: {e}") }
   0
 }

@@ -1,10 +1,10 @@
 // These tests run the real main on a simulated machine.
-import server/scenarios { CommandResult, run_command }
+import server/scenarios { CommandResult, read_file, run_command, write_file }
 
 fn with_tool(scene: fn()) { scenarios.run(main, autostart: false, scene) }
 
 // Four dies of 16 blocks, which wear out quickly.
-const small = "--wafer 66 --blocks-per-die 16 --pages-per-block 4 --endurance 40 --spare 40"
+const small = "-o maps --wafer 66 --blocks-per-die 16 --pages-per-block 4 --endurance 40 --spare 40"
 
 fn words_of_row(output: Str, policy: Str) -> List<Text> {
   row = output.lines().first_where(line => line.starts_with(policy)) else panic("it has no row")
@@ -16,7 +16,8 @@ fn words_of_row(output: Str, policy: Str) -> List<Text> {
 // lower the reserve by one, so each later write loses four blocks.
 test "the table dates the first and the tenth loss" with scenarios {
   with_tool(() => {
-    one_page = "--wafer 40 --blocks-per-die 24 --pages-per-block 1 --spare 95 --hot-writes 0"
+    one_page =
+      "-o maps --wafer 40 --blocks-per-die 24 --pages-per-block 1 --spare 95 --hot-writes 0"
     expect run_command("{one_page} --endurance 1 --variation 0 -p greedy") == CommandResult {
       stdout: """
         1 die, 24 blocks, erase limits from 1 to 1
@@ -90,8 +91,29 @@ table Mistake    | arguments: Str         | message: Str {
 test "impossible options are refused, with the reason" with scenarios {
   mistake = each(Mistake.all)
   with_tool(() => {
-    refused = run_command(mistake.arguments)
+    refused = run_command("-o maps {mistake.arguments}")
     expect refused.exit_code == 2 and refused.stdout == ""
     expect refused.stderr.contains(mistake.message)
+    expect read_file("maps/greedy.svg") is none
+  })
+}
+
+test "each policy that's compared gets a map, which agrees with the table" with scenarios {
+  with_tool(() => {
+    row = words_of_row(run_command("{small} -p static").stdout, "static")
+    map = read_file("maps/static.svg") else panic("the map wasn't saved")
+    expect map.contains(
+      "{row[5]} left after {row[3]} writes · first loss: {row[1]} · tenth loss: {row[2]}"
+    )
+    expect read_file("maps/greedy.svg") is none
+  })
+}
+
+test "if the maps can't be saved, it says so, and still prints the table" with scenarios {
+  with_tool(() => {
+    write_file("maps", "not a folder")
+    failed = run_command(small)
+    expect failed.exit_code == 3 and failed.stderr.contains("maps")
+    expect failed.stdout.contains("tenth loss")
   })
 }

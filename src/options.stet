@@ -9,6 +9,7 @@ import ./workload { Percent }
 
 // Compares wear-leveling policies on a wafer of flash whose blocks don't all wear out alike.
 pub data Options {
+  out: cli.File,  // the folder to save the maps in
   wafer: Length = 200,  // the wafer's diameter
   edge: Millimeters = 3,  // the width of the rim that has no dies
   die_width: Length = 20,  // the width of a die
@@ -33,6 +34,7 @@ pub data Options {
     (max_endurance else endurance) >= endurance, "--max-endurance is below --endurance"
 
 pub Options is cli.Cli {
+  out as "-o --out FOLDER",
   wafer as "--wafer MM",
   edge as "--edge MM",
   die_width as "--die-width MM",
