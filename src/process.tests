@@ -40,3 +40,10 @@ test "with no variation, every block has the nominal limit" {
   sites = fabricate(layout, Endurance { ..rating, variation: 0 }, 1)
   expect sites.all(site => site.limit == 1000)
 }
+
+test "the wafer's center varies as much as anywhere else" {
+  one_block = Wafer { diameter: 30, edge: 0, die_width: 20, die_height: 20, blocks_per_die: 1 }
+  qualities =
+    List.filled_by(40, seed => fabricate(one_block, rating, u64(seed))[0].quality).sorted()
+  expect qualities[0] < -best_quality / 2 and qualities[39] > best_quality / 2
+}
