@@ -10,9 +10,98 @@ import ./wafer_map { Shading }
 pub data Figure { file_name: Text, svg: Html }
 
 pub fn all(results: Study) -> List<Figure> {
-  results.outcomes.map(outcome => {
-    Figure { file_name: "{outcome.policy.name}.svg", svg: life_figure(results, outcome) }
+  var figures: List<Figure> = [
+    Figure { file_name: "comparison.svg", svg: comparison_figure(results) },
+    Figure { file_name: "limits.svg", svg: limits_figure(results) },
+  ]
+  for outcome in results.outcomes {
+    svg = life_figure(results, outcome)
+    figures.push(Figure { file_name: "{outcome.policy.name}.svg", svg })
+  }
+
+  figures
+}
+
+// The table, then the legends, and then the maps, three to a row.
+fn comparison_figure(results: Study) -> Html {
+  weakest =
+    "the weakest block survives {report.limit_range(results).0.with_noun("erase", "erases")}"
+  var panels: List<Html> = [panel(results, "Erase limits", weakest, limits_shading(results))]
+  for outcome in results.outcomes {
+    title = "{outcome.policy.name}: {outcome.policy.summary}"
+    panels.push(panel(results, title, state(outcome), life_shading(results, outcome)))
+  }
+
+  rows = report.rows(results.outcomes)
+  legends: Html = "{moved(0, 0, limits_legend(results))}{moved(400, 0, life_legend())}"
+  legends_top = 130 + row_height * rows.size
+  top = legends_top + 80
+  placed = List.filled_by(panels.size, at => {
+    moved(40 + 400 * (at % 3), top + 450 * (at / 3), panels[at])
   })
+
+  height = top + 450 * panels.size.ceil_div(3)
+  subtitle = "{report.describe_wafer(results)} · {report.describe_workload(results)}"
+  content: Html = "{moved(40, 90, table_of(rows))}{moved(70, legends_top, legends)}{placed}"
+  document(1260, height, "Wear leveling under process variation", subtitle, content)
+}
+
+fn panel(results: Study, title: Str, subtitle: Str, shading: Shading) -> Html {
+  map = wafer_map.draw(results.layout, results.sites, shading, 380.0)
+  """
+    <text x="190" font-size="14" font-weight="bold" text-anchor="middle">{title}</text>
+    <text x="190" y="18" font-size="12" fill="#566070" text-anchor="middle">{subtitle}</text>
+    {moved(190, 220, map)}
+    """
+}
+
+const row_height = 26
+
+// The first row is the heading. The first column is aligned left, and the others right.
+fn table_of(rows: [List<Text>]) -> Html {
+  var parts = List<Html>()
+  for at, row in rows {
+    bottom = row_height * (at + 1)
+    for column, cell in row {
+      x = if column == 0 { 0 } else { 95 + 155 * column }
+      anchor: Literal = if column == 0 { "start" } else { "end" }
+      weight: Literal = if at == 0 { "bold" } else { "normal" }
+      parts.push("""
+        <text x="{x}" y="{bottom - 8}" text-anchor="{anchor}" font-weight="{weight}">{cell}</text>
+        """)
+    }
+
+    parts.push("<line x2=\"1180\" y1=\"{bottom}\" y2=\"{bottom}\" stroke=\"#dde1e7\"/>\n")
+  }
+
+  "<g font-size=\"14\">{parts}</g>"
+}
+
+fn limits_figure(results: Study) -> Html {
+  subtitle = report.describe_wafer(results)
+  single_map(results, "Erase limits", subtitle, limits_shading(results), limits_legend(results))
+}
+
+// The colors span the limits on this wafer, and a die's label is its mean.
+fn limits_shading(results: Study) -> Shading {
+  (lowest, highest) = report.limit_range(results)
+  limits = results.trial.geometry.limits
+  means = by_die(results, limits).map(die => die.sum(limit => limit) / die.size)
+  Shading {
+    fills: limits.map(limit => {
+      position = if lowest == highest { 0.5 } else { F64(limit - lowest) / F64(highest - lowest) }
+      palette.strength.at(position)
+    }),
+    die_labels: means.map(mean => mean.with_commas()),
+    die_tooltips: List.filled_by(means.size, die => {
+      "Die {die + 1}: a mean limit of {means[die].with_noun("erase", "erases")}"
+    }),
+  }
+}
+
+fn limits_legend(results: Study) -> Html {
+  (lowest, highest) = report.limit_range(results)
+  legend(palette.strength, "A block's erase limit", lowest.with_commas(), highest.with_commas())
 }
 
 fn life_figure(results: Study, outcome: Outcome) -> Html {
@@ -53,8 +142,8 @@ fn life_legend() -> Html {
   bar = legend(palette.life, "Share of a block's erases that remain", "0%", "100%")
   """
     {bar}
-    <rect x="350" y="8" width="12" height="12" fill="{palette.retired}"/>
-    <text x="368" y="18" font-size="12">retired</text>
+    <rect x="332" y="8" width="12" height="12" fill="{palette.retired}"/>
+    <text x="349" y="18" font-size="12">retired</text>
     """
 }
 

@@ -58,3 +58,17 @@ test "each die shows the life that's left in all its blocks" {
   expect svg.contains(">75%</text>") and svg.contains(">14%</text>")
   expect svg.contains("36.5% left after 2,000 writes · first loss: 1,234 · tenth loss: - ·")
 }
+
+test "the map of limits runs from the weakest block to the strongest" {
+  svg = svg_named("limits.svg")
+  expect shows_block(svg, -240, "#082860") and shows_block(svg, -120, "#58a0d0")
+  expect shows_block(svg, 0, "#1c64aa") and shows_block(svg, 120, "#f4f9ff")
+  expect svg.contains("Die 1: a mean limit of 200 erases") and svg.contains(">350</text>")
+}
+
+test "the comparison has the table and every map" {
+  svg = svg_named("comparison.svg")
+  cells = svg.split_text("font-weight=\"normal\">").list()[1..].map(rest => rest.cut('<').0)
+  expect cells == ["static", "1,234", "-", "2,000", "1", "36.5%", "1.25", "worn out"]
+  expect svg.contains("Die 1: a mean limit") and svg.contains("Die 1: 75.0% of its life left")
+}

@@ -9,6 +9,11 @@ pub const life = Scale {
   stops: [[68, 1, 84], [59, 82, 139], [33, 145, 140], [94, 201, 98], [253, 231, 37]],
 }
 
+// From dark blue for the weakest block to white for the strongest.
+pub const strength = Scale {
+  stops: [[8, 40, 96], [28, 100, 170], [88, 160, 208], [176, 210, 232], [244, 249, 255]],
+}
+
 // It isn't in any scale, so that a single retired block stands out.
 pub const retired = colors.rgb(255, 59, 48)
 

@@ -7,10 +7,6 @@ import ./wafer { Rectangle, Wafer }
 // What to show. The lists are by block number or by die.
 pub data Shading { fills: List<Color>, die_labels: List<Text>, die_tooltips: List<Text> }
 
-// A label needs a die of at least this many pixels.
-const label_width = 40.0
-const label_height = 24.0
-
 // Draws the wafer `diameter` pixels wide, around the origin.
 pub fn draw(layout: Wafer, sites: [Site], shading: Shading, diameter: F64) -> Html {
   scale = diameter / wafer.to_float(layout.diameter)
@@ -62,7 +58,10 @@ fn block(area: Rectangle, fill: Color) -> Html {
 fn die(outline: Rectangle, label: Str, tooltip: Str) -> Html {
   Rectangle { left, top, width, height } = snapped(outline)
   (x, y) = outline.center()
-  text: Html = if width < label_width or height < label_height {
+
+  // A label is left out unless it fits, at about 7 pixels a character, with some of the die
+  // showing.
+  text: Html = if width < 7.0 * F64(max(label.size, 4)) + 16.0 or height < 24.0 {
     ""
   } else {
     """
