@@ -14,7 +14,7 @@ pub const min_spare_blocks = 3
 pub data Geometry { limits: List<EraseLimit>, pages_per_block: PagesPerBlock, data_blocks: Size }
   where data_blocks + min_spare_blocks <= limits.size
 
-// A live block is free, open for writing, or closed.
+// A live block is free, open for writing, or closed. Ranking it as a victim is what closes it.
 pub type Drive {
   pub readonly flash: Flash,
   pub readonly writes: Size = 0,         // pages that the host has written
@@ -26,7 +26,7 @@ pub type Drive {
   free: Ranking,         // free blocks, by wear
   free_count: Size = 0,
   victims: Ranking,   // closed blocks, by valid pages and then by wear
-  youngest: Ranking,  // closed blocks, by wear
+  youngest: Ranking,  // closed blocks, by wear and then by most valid pages
   // Moved pages tend to be cold, so they're kept apart from the host's.
   open_for_host: Id<Block>? = none,
   open_for_moves: Id<Block>? = none,
@@ -47,7 +47,7 @@ pub fn Drive.new(geometry: Geometry, leveling: Leveling) -> Drive {
   }
 
   for id in ids {
-    if drive.flash.valid_pages(id).is_empty() { drive.release(id) } else { drive.close(id) }
+    if drive.flash.valid_pages(id).is_empty() { drive.release(id) } else { drive.rank(id) }
   }
 
   drive
@@ -114,7 +114,7 @@ fn Drive.swap(edit self, worn: Id<Block>, younger: Id<Block>) {
     @moves += 1
   }
 
-  @close(worn)
+  @rank(worn)
   if @erase(younger) { @release(younger) }
 }
 
@@ -130,9 +130,9 @@ fn Drive.erase(edit self, block: Id<Block>) -> Bool {
 fn Drive.store(edit self, page: Id<Page>, block: Id<Block>) -> Id<Block>? {
   former = @flash.home_of(page)
   @flash.write(page, block)
-  if @victims.has(@number_of(former)) { @rank_as_victim(former) }
+  if @victims.has(@number_of(former)) { @rank(former) }
   if @flash.room_in(block) > 0 { return block }
-  @close(block)
+  @rank(block)
   none
 }
 
@@ -148,19 +148,21 @@ fn Drive.release(edit self, block: Id<Block>) {
   @free_count += 1
 }
 
-fn Drive.close(edit self, block: Id<Block>) {
-  @rank_as_victim(block)
-  @youngest.put(@number_of(block), @wear_of(block))
-}
-
 fn Drive.unrank(edit self, block: Id<Block>) {
   @victims.remove(@number_of(block))
   @youngest.remove(@number_of(block))
 }
 
-fn Drive.rank_as_victim(edit self, block: Id<Block>) {
-  score = @flash.valid_pages(block).size * (most_wear + 1) + @wear_of(block)
-  @victims.put(@number_of(block), score)
+// Ranks a block that has just been closed, or again when one of its pages has gone stale.
+fn Drive.rank(edit self, block: Id<Block>) {
+  (number, wear) = (@number_of(block), @wear_of(block))
+  valid = @flash.valid_pages(block).size
+  @victims.put(number, valid * (most_wear + 1) + wear)
+
+  // Of two blocks that are equally worn, the one with more valid pages has the colder data.
+  if @leveling.policy.moves_cold_data {
+    @youngest.put(number, wear * (@flash.pages_per_block + 1) - valid)
+  }
 }
 
 fn Drive.number_of(self, block: Id<Block>) -> Size { @flash.live.at(block).number }

@@ -104,7 +104,8 @@ fn Model.collect(edit self) -> Bool {
 }
 
 fn Model.level(edit self, worn: Int) {
-  young = @least_worn(:closed) else return
+  candidates = @in_state(:closed).map(at => (@wear(at), -@blocks[at].valid.size, at)).sorted()
+  (_, _, young) = candidates.first() else return
   pages = @blocks[young].valid
   if pages.is_empty() or 100 * (@wear(worn) - @wear(young)) <= @gap * @nominal { return }
   for page in pages.reversed() { @put(page, worn) }

@@ -86,3 +86,17 @@ test "a stream of a fixed length goes on past the tenth loss, until the drive is
   expect to_tenth.ending == :tenth_loss and to_end.ending == :worn_out
   expect to_end.losses.size > 10 and to_end.losses[..10] == to_tenth.losses[..10]
 }
+
+// At first all blocks are equally worn, and the lowest ones hold the hot pages. Moving those onto a
+// worn block would get it erased again at once.
+test "static leveling beats dynamic even when blocks last only a few erases" {
+  trial = Trial {
+    geometry: Geometry { limits: List.filled(500, 8), pages_per_block: 16, data_blocks: 400 },
+    workload: Workload(6400, 20, 99.9, 1),
+    length: none,
+  }
+
+  leveling = Leveling { policy: :static, nominal: 8, gap: 5 }
+  expect trial.run(leveling).losses[0]
+    > trial.run(Leveling { ..leveling, policy: :dynamic }).losses[0]
+}
