@@ -25,3 +25,4 @@
 - A loss is dated by the number of host writes that were finished before it. One write can lose several blocks, so a replay that stops at the tenth loss may have retired more.
 - The numbers of data blocks and of hot pages are rounded down. A drive with no data block or fewer than three spare ones is refused, and so are writes for hot or cold pages when there are none.
 - A map replaces a file of the same name. Other files in the folder are left alone, including maps of policies that this run didn't compare.
+- Lengths and the percentages of blocks, pages and writes have up to two decimal places. So that the arithmetic is exact, a length is at most 10,000 mm, an endurance at most a billion, and a wafer has at most 4,294,967,295 pages.

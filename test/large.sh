@@ -1,0 +1,18 @@
+#!/bin/sh
+# Runs the built program, $PROGRAM, on a full 300 mm wafer, and on the largest numbers it accepts.
+set -eu
+
+"$PROGRAM" --out maps --wafer 300 --die-width 10 --die-height 10 --blocks-per-die 256 \
+  --endurance 10 > table
+grep -q '^621 dies, 158,976 blocks' table
+[ "$(grep -c 'tenth loss$' table)" = 4 ]
+
+# The map has as many red blocks as the table says were retired, and one red square in its legend.
+for policy in greedy dynamic static aware; do
+  retired=$(awk -v policy="$policy" '$1 == policy { print $5 }' table)
+  [ "$(grep -c 'fill="#ff3b30"' "maps/$policy.svg")" = $((retired + 1)) ]
+done
+
+"$PROGRAM" --out maps --wafer 10000 --die-width 1000 --die-height 1000 --endurance 1000000000 \
+  --min-endurance 1 --variation 100 --wear-gap 0 --writes 500000 > table
+[ "$(grep -c 'end of stream$' table)" = 4 ]
