@@ -54,11 +54,6 @@ pub fn Flash.new(limits: [EraseLimit], pages_per_block: PagesPerBlock, page_coun
 
   var live = IdMap<Block>.new(), pages = IdMap<Page>.new(), homes = Groups<Block, Page>.new()
   for number, limit in limits {
-    invariant live.size() == number and pages.size() == min(page_count, number * pages_per_block)
-    invariant every id: Id<Block> {
-      if live.get(id) is some(block) { is_new(block, limits) }
-    }
-
     invariant homes.joins(live, pages)
     invariant every page: Id<Page> {
       if pages.has(page) { homes.owner_of(page) is not none }
@@ -69,9 +64,6 @@ pub fn Flash.new(limits: [EraseLimit], pages_per_block: PagesPerBlock, page_coun
     for filled in 0..written {
       invariant pages.size() == min(page_count, number * pages_per_block) + filled
       invariant homes.joins(live, pages)
-      invariant every page: Id<Page> {
-        if pages.has(page) { homes.owner_of(page) is not none }
-      }
 
       homes.put(home, pages.add(Page {}))
     }

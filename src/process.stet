@@ -42,8 +42,6 @@ pub fn fabricate(layout: Wafer, rating: Endurance, seed: u64) -> List<Site> {
     invariant every site in sites { site.limit == rating.limit_for(site.quality) }
 
     for die, outline in dies {
-      invariant every site in sites { site.limit == rating.limit_for(site.quality) }
-
       area = layout.block_area(outline, block)
       (x, y) = area.center()
       quality = variation.quality_at(x, y)
