@@ -1,10 +1,14 @@
 #!/bin/sh
 # Runs the built program, $PROGRAM, on a full 300 mm wafer, and on the largest numbers it accepts.
+# slow/full_wafer.sh runs it with many more blocks and pages.
 set -eu
 
-"$PROGRAM" --out maps --wafer 300 --die-width 10 --die-height 10 --blocks-per-die 256 \
-  --endurance 10 > table
-grep -q '^621 dies, 158,976 blocks' table
+blocks=${BLOCKS_PER_DIE:-16}
+pages=${PAGES_PER_BLOCK:-4}
+
+"$PROGRAM" --out maps --wafer 300 --die-width 10 --die-height 10 --blocks-per-die "$blocks" \
+  --pages-per-block "$pages" --endurance 10 > table
+tr -d , < table | grep -q "^621 dies $((621 * blocks)) blocks"
 [ "$(grep -c 'tenth loss$' table)" = 4 ]
 
 # The map has as many red blocks as the table says were retired, and one red square in its legend.
