@@ -15,6 +15,7 @@
 
 ## Other rules
 - Only whole dies are made. The grid is centered on a die or between two, along each axis, whichever fits the most.
+- The default minimum limit, half the nominal one, is rounded up. The default maximum, twice the nominal one, stops at a billion.
 - Blocks are numbered across the dies: the first block of every die, then the second, and so on. The lowest number breaks any tie that's left.
 - The drive starts unworn and full. The logical pages fill the lowest blocks, hot pages first, and that costs no writes or erases.
 - The host's writes and the pages that garbage collection moves go to separate open blocks. Each opens the least worn free block.

@@ -49,6 +49,22 @@ pub Options is cli.Cli {
 }
 
 pub fn Options.request(self) -> Request {
+  claim never panics
+  claim result.rating.nominal == @endurance
+
+  // Unless they're given, the bounds are half the endurance, rounded up, and twice the endurance.
+  claim if @min_endurance is some(given) {
+    result.rating.minimum == given
+  } else {
+    @endurance <= 2 * result.rating.minimum <= @endurance + 1
+  }
+
+  claim if @max_endurance is some(given) {
+    result.rating.maximum == given
+  } else {
+    result.rating.maximum == min(2 * @endurance, 1_000_000_000)
+  }
+
   Request {
     layout: Wafer {
       diameter: @wafer,
