@@ -1,0 +1,60 @@
+// Four dies of 10 blocks. No two of its numbers are the same, so none can stand in for another.
+fn small() -> Request {
+  Request {
+    layout: Wafer { diameter: 66, edge: 1, die_width: 20, die_height: 22, blocks_per_die: 10 },
+    rating: Endurance { nominal: 40, minimum: 15, maximum: 90, variation: 80 },
+    wafer_seed: 7,
+    pages_per_block: 4,
+    spare: 36,
+    hot_pages: 21,
+    hot_writes: 95,
+    workload_seed: 11,
+    length: none,
+    policies: [:aware, :greedy, :static, :dynamic],
+    gap: 12,
+  }
+}
+
+test "every block is replayed with the limit of its own site" {
+  results = small().run()
+  expect results.layout == small().layout
+  expect results.sites == process.fabricate(small().layout, small().rating, 7)
+
+  limits = results.sites.map(site => site.limit)
+  expect Set.of(limits).size > 10 and limits != limits.reversed()
+  expect results.trial.geometry.limits == limits
+  for outcome in results.outcomes { expect outcome.blocks.map(block => block.limit) == limits }
+}
+
+test "each policy is replayed on the drive and the workload that were asked for" {
+  length: Size? = each(none, some(2000))
+  results = Request { ..small(), length }.run()
+
+  // 64% of 40 blocks is 25.6, and those 25 blocks hold 100 pages.
+  limits = results.sites.map(site => site.limit)
+  trial = Trial {
+    geometry: Geometry { limits, pages_per_block: 4, data_blocks: 25 },
+    workload: Workload { hot_pages: 21, cold_pages: 79, hot_writes: 95, seed: 11 },
+    length,
+  }
+
+  expect results.trial == trial
+  expect results.outcomes
+    == small().policies.map(chosen => trial.run(Leveling { policy: chosen, nominal: 40, gap: 12 }))
+}
+
+test "a drive needs one data block and three spare ones, and no more" {
+  request = Request { ..small(), hot_writes: 0, length: 50 }
+  expect Request { ..request, spare: 5 }.run() fails :too_few_spares
+  expect Request { ..request, spare: 5.01 }.run().trial.geometry.data_blocks == 37
+  expect Request { ..request, spare: 97.5 }.run().trial.geometry.data_blocks == 1
+  expect Request { ..request, spare: 97.51 }.run() fails :no_data
+}
+
+test "a wafer may have 4,294,967,295 pages, and no more" {
+  one_die = Wafer { ..small().layout, diameter: 35, blocks_per_die: 65_537 }
+  expect Request { ..small(), layout: one_die, pages_per_block: 65_535 }.data_blocks() == 41_943
+
+  square = Wafer { ..one_die, blocks_per_die: 65_536 }
+  expect Request { ..small(), layout: square, pages_per_block: 65_536 }.run() fails :too_large
+}
