@@ -1,4 +1,5 @@
 import ./drive { Geometry }
+import ./policy { Policy }
 import ./process { Site }
 import ./replay { Trial }
 import ./wafer { Wafer }
@@ -33,8 +34,10 @@ fn two_dies() -> Study {
   Study { layout, sites, trial, outcomes: [outcome] }
 }
 
-fn svg_named(file_name: Str) -> Text {
-  figures = all(two_dies())
+fn svg_named(file_name: Str) -> Text { svg_of(two_dies(), file_name) }
+
+fn svg_of(results: Study, file_name: Str) -> Text {
+  figures = all(results)
   (figures.first_where(figure => figure.file_name == file_name)
     else panic("it's missing")).svg.xml()
 }
@@ -71,4 +74,98 @@ test "the comparison has the table and every map" {
   cells = svg.split_text("font-weight=\"normal\">").list()[1..].map(rest => rest.cut('<').0)
   expect cells == ["static", "1,234", "-", "2,000", "1", "36.5%", "1.25", "worn out"]
   expect svg.contains("Die 1: a mean limit") and svg.contains("Die 1: 75.0% of its life left")
+}
+
+// Each policy has retired a different block, and left the others unworn.
+fn four_policies() -> Study {
+  order: List<Policy> = [:aware, :greedy, :static, :dynamic]
+  outcomes = List.filled_by(4, at => Outcome {
+    policy: order[at],
+    blocks: two_dies().outcomes[0].blocks.map(block => {
+      Block { ..block, erases: if block.number == at { block.limit } else { 0 } }
+    }),
+    losses: [10 + at],
+    writes: 100 + at,
+    moves: 0,
+    ending: :end_of_stream,
+  })
+
+  Study { ..two_dies(), outcomes }
+}
+
+// Returns what lies between each `start` and the next `end`.
+fn between(svg: Str, start: Str, end: Str) -> List<Text> {
+  svg.split_text(start).list()[1..].map(rest => "{rest.cut_text(end).0}")
+}
+
+data DrawnMap { fills: List<Text>, tooltips: List<Text>, labels: List<Text> }
+
+// Reads the first wafer that's drawn in some SVG.
+fn read_map(svg: Str) -> DrawnMap {
+  drawing = between(svg, "<circle", "<circle")[0]
+  DrawnMap {
+    fills: between(between(drawing, "crispEdges", "</g>")[0], "fill=\"", "\""),
+    tooltips: between(drawing, "<title>", "</title>"),
+    labels: between(drawing, "paint-order=\"stroke\">", "</text>"),
+  }
+}
+
+test "each policy's map, and its panel in the comparison, show that policy's results" {
+  at = each(0..4)
+  results = four_policies()
+  chosen = results.outcomes[at].policy
+  state = "{["90.9%", "81.8%", "72.7%", "54.5%"][at]} left after {100 + at} writes"
+
+  own = svg_of(results, "{chosen.name}.svg")
+  expect own.contains(">Remaining life under {chosen.name}: ")
+  expect own.contains(
+    ">{state} · first loss: {10 + at} · tenth loss: - · stopped at: end of stream<"
+  )
+  expect read_map(own).fills
+    == List.filled_by<Text>(4, number => if number == at { "#ff3b30" } else { "#fde725" })
+  expect read_map(own).labels.join(" ") == ["75% 100%", "100% 71%", "25% 100%", "100% 29%"][at]
+
+  // The first panel has the limits.
+  panel_start = "<text x=\"190\" font-size=\"14\""
+  shown = between(svg_of(results, "comparison.svg"), panel_start, panel_start)[1 + at]
+  expect shown.contains(">{chosen.name}: ") and shown.contains(">{state}<")
+  expect read_map(shown) == read_map(own)
+}
+
+test "the comparison's first panel is the map of limits" {
+  comparison = svg_of(four_policies(), "comparison.svg")
+  expect read_map(comparison) == read_map(svg_named("limits.svg"))
+  expect comparison.contains(">the weakest block survives 100 erases<")
+}
+
+test "the comparison's panels are side by side, below the table and inside the picture" {
+  svg = svg_of(four_policies(), "comparison.svg")
+  expect svg.contains("viewBox=\"0 0 1260 1240\"")
+  for corner in ["40 340", "440 340", "840 340", "40 790", "440 790"] {
+    expect svg.contains("<g transform=\"translate({corner})\">\n<text x=\"190\"")
+  }
+}
+
+test "a die's numbers are drawn on that die" {
+  dies = between(svg_named("static.svg"), "<g><title>", "</g>")
+  expect dies.map(die => between(die, "<rect ", "/>")[0])
+    == [`x="-240" y="-240" width="240" height="480"`, `x="0" y="-240" width="240" height="480"`]
+  expect dies[0].starts_with("Die 1: 75.0%") and dies[0].contains(`<text x="-120" y="4" `)
+  expect dies[1].starts_with("Die 2: 14.4%") and dies[1].contains(`<text x="120" y="4" `)
+}
+
+// Returns the label and the color at the left end of each legend, and then those at its right end.
+fn legend_ends(svg: Str) -> List<Text> {
+  lows = between(svg, `<text y="35" font-size="12">`, "<")
+  highs = between(svg, `<text x="320" y="35" font-size="12" text-anchor="end">`, "<")
+  lefts = between(svg, `<rect x="0" y="8" width="5" height="12" fill="`, "\"")
+  rights = between(svg, `<rect x="315" y="8" width="5" height="12" fill="`, "\"")
+  List.filled_by(lows.size, at => "{lows[at]} {lefts[at]} to {highs[at]} {rights[at]}")
+}
+
+test "a legend gives the colors that its map uses" {
+  (limits, life) = ("100 #082860 to 500 #f4f9ff", "0% #440154 to 100% #fde725")
+  expect legend_ends(svg_named("limits.svg")) == [limits]
+  expect legend_ends(svg_named("static.svg")) == [life]
+  expect legend_ends(svg_named("comparison.svg")) == [limits, life]
 }
