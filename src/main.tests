@@ -1,5 +1,8 @@
 // These tests run the real main on a simulated machine.
 import server/scenarios { CommandResult, read_file, run_command, write_file }
+import ./endurance { Endurance }
+import ./study { Request }
+import ./wafer { Wafer }
 
 fn with_tool(scene: fn()) { scenarios.run(main, autostart: false, scene) }
 
@@ -106,6 +109,40 @@ test "each policy that's compared gets a map, which agrees with the table" with 
       "{row[5]} left after {row[3]} writes · first loss: {row[1]} · tenth loss: {row[2]}"
     )
     expect read_file("maps/greedy.svg") is none
+  })
+}
+
+test "it prints the study's table, and saves each of its figures under its own name"
+    with scenarios {
+  request = Request {
+    layout: Wafer { diameter: 66, edge: 3, die_width: 20, die_height: 15, blocks_per_die: 16 },
+    rating: Endurance { nominal: 40, minimum: 20, maximum: 80, variation: 100 },
+    wafer_seed: 1,
+    pages_per_block: 4,
+    spare: 40,
+    hot_pages: 20,
+    hot_writes: 99.9,
+    workload_seed: 1,
+    length: none,
+    policies: [:greedy, :dynamic, :static, :aware],
+    gap: 5,
+  }
+
+  results = request.run()
+  expected = figures.all(results)
+  expect expected.map(figure => figure.file_name).join(" ")
+    == "comparison.svg limits.svg greedy.svg dynamic.svg static.svg aware.svg"
+
+  with_tool(() => {
+    write_file("maps/static.svg", "a map from an earlier run")
+    write_file("maps/notes.txt", "keep me")
+    expect run_command("{small} --die-height 15 --variation 100")
+      == CommandResult { stdout: report.text(results) }
+    for figure in expected {
+      expect read_file("maps/{figure.file_name}") == figure.svg.xml()
+    }
+
+    expect read_file("maps/notes.txt") == "keep me"
   })
 }
 
