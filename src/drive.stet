@@ -22,8 +22,7 @@ pub type Drive {
   pub readonly losses: List<Size> = [],  // for each retired block, the writes before it was retired
   leveling: Leveling,
   data_blocks: Size,
-  ids: List<Id<Block>>,  // by block number
-  free: Ranking,         // free blocks, by wear
+  free: Ranking,  // free blocks, by wear
   free_count: Size = 0,
   victims: Ranking,   // closed blocks, by valid pages and then by wear
   youngest: Ranking,  // closed blocks, by wear and then by most valid pages
@@ -35,12 +34,11 @@ pub type Drive {
 pub fn Drive.new(geometry: Geometry, leveling: Leveling) -> Drive {
   page_count = geometry.data_blocks * geometry.pages_per_block
   unworn = Flash(geometry.limits, geometry.pages_per_block, page_count)
-  ids = unworn.live.ids()
+  ids = unworn.ids
   var drive = Drive {
     flash: unworn,
     leveling,
     data_blocks: geometry.data_blocks,
-    ids,
     free: Ranking(ids.size),
     victims: Ranking(ids.size),
     youngest: Ranking(ids.size),
@@ -75,7 +73,7 @@ fn Drive.reserve(self) -> Int { max(2, (@flash.live.size() - @data_blocks) / 4) 
 // Returns the closed block with the fewest valid pages, if collecting it would gain room and there
 // is somewhere to move those pages.
 fn Drive.next_victim(self) -> Id<Block>? {
-  victim = @ids[try @victims.first()]
+  victim = @flash.ids[try @victims.first()]
   valid = @flash.valid_pages(victim).size
   room = @free_count * @flash.pages_per_block
     + (@open_for_moves.map(block => @flash.room_in(block)) else 0)
@@ -97,7 +95,7 @@ fn Drive.collect(edit self, victim: Id<Block>) {
 // Returns the least worn closed block, if the policy wants its data in the one that was just
 // erased.
 fn Drive.swap_partner(self, erased: Id<Block>) -> Id<Block>? {
-  younger = @ids[try @youngest.first()]
+  younger = @flash.ids[try @youngest.first()]
   if @flash.valid_pages(younger).is_empty() { return none }
   if @leveling.should_swap(@flash.live.at(erased), @flash.live.at(younger)) {
     younger
@@ -140,7 +138,7 @@ fn Drive.take_free_block(edit self) -> Id<Block> {
   number = @free.first() else panic("the caller has made sure that a block is free")
   @free.remove(number)
   @free_count -= 1
-  @ids[number]
+  @flash.ids[number]
 }
 
 fn Drive.release(edit self, block: Id<Block>) {

@@ -20,16 +20,31 @@ pub data Page {}
 
 pub type Flash {
   pub readonly pages_per_block: PagesPerBlock,
+  pub readonly ids: List<Id<Block>>,                 // by block number
+  pub readonly limits: ProofOnly<List<EraseLimit>>,  // by block number
   pub readonly live: IdMap<Block>,
   pub readonly retired: Map<Id<Block>, Block>,
   pub readonly pages: IdMap<Page>,
   homes: Groups<Block, Page>,
 }
+  // Every block, live or retired, has a number of its own, and keeps the limit that it was given.
+  claim @ids.size == @limits.size
+  claim every number, id in @ids {
+    (@live.get(id) else @retired.get(id)) is some(block)
+      and block.number == number
+      and block.limit == @limits[number]
+  }
+  claim every id: Id<Block> {
+    if (@live.get(id) else @retired.get(id)) is some(block) { @ids.get(block.number) == id }
+  }
+  claim every method { @ids == old @ids and @limits == old @limits }
+
   // A block is retired exactly when its erases reach its limit.
   claim every id: Id<Block> {
     if @live.get(id) is some(block) { block.erases < block.limit }
   }
   claim every id, block in @retired { block.erases == block.limit and not @live.has(id) }
+  claim @retired.size == @ids.count(id => @retired.has(id))
 
   // A retired block stays just as it was, so it's never erased or written again.
   claim every method {
@@ -47,13 +62,20 @@ pub type Flash {
 pub fn Flash.new(limits: [EraseLimit], pages_per_block: PagesPerBlock, page_count: Size) -> Flash {
   require page_count <= limits.size * pages_per_block
   claim result.live.size() == limits.size and result.retired.is_empty()
-  claim result.pages.size() == page_count
+  claim result.pages.size() == page_count and result.limits == limits
   claim every id: Id<Block> {
     if result.live.get(id) is some(block) { is_new(block, limits) }
   }
 
   var live = IdMap<Block>.new(), pages = IdMap<Page>.new(), homes = Groups<Block, Page>.new()
+  var ids = List<Id<Block>>()
   for number, limit in limits {
+    invariant ids.size == number
+    invariant every at, id in ids { live.get(id) is some(block) and block.number == at }
+    invariant every id: Id<Block> {
+      if live.get(id) is some(block) { ids.get(block.number) == id and is_new(block, limits) }
+    }
+
     invariant homes.joins(live, pages)
     invariant every page: Id<Page> {
       if pages.has(page) { homes.owner_of(page) is not none }
@@ -61,6 +83,7 @@ pub fn Flash.new(limits: [EraseLimit], pages_per_block: PagesPerBlock, page_coun
 
     written = min(pages_per_block, page_count - pages.size())
     home = live.add(Block { number, limit, written })
+    ids.push(home)
     for filled in 0..written {
       invariant pages.size() == min(page_count, number * pages_per_block) + filled
       invariant homes.joins(live, pages)
@@ -69,7 +92,7 @@ pub fn Flash.new(limits: [EraseLimit], pages_per_block: PagesPerBlock, page_coun
     }
   }
 
-  Flash { pages_per_block, live, retired: Map(), pages, homes }
+  Flash { pages_per_block, ids, limits: proof_only(limits), live, retired: Map(), pages, homes }
 }
 
 spec fn is_new(block: Block, limits: [EraseLimit]) -> Bool {
@@ -122,6 +145,12 @@ pub fn Flash.erase(edit self, block: Id<Block>) {
   if erased.erases == erased.limit {
     _ = @live.remove(block)
     @retired[block] = erased
+    proof count_differs_at(
+      @ids,
+      erased.number,
+      id => @retired.has(id),
+      id => (old @retired).has(id),
+    )
   } else {
     @live.at(block) = erased
   }
@@ -135,5 +164,19 @@ spec fn Flash.wear_of(self, id: Id<Block>) -> (Int, Int)? {
 
 // Returns every block, live or retired, in the order of their numbers.
 pub fn Flash.blocks(self) -> List<Block> {
-  (@live.values + @retired.values()).sorted_by(block => block.number)
+  claim never panics
+  claim result.size == @limits.size
+  claim every number, block in result {
+    block.number == number and block.limit == @limits[number] and block.erases <= block.limit
+  }
+
+  // None is left out or changed, and `is_retired` tells which are which.
+  claim every id: Id<Block> {
+    if @live.get(id) is some(block) { result.get(block.number) == block and not block.is_retired() }
+  }
+
+  claim every _, block in @retired { result.get(block.number) == block and block.is_retired() }
+  claim result.count(block => block.is_retired()) == @retired.size
+
+  @ids.map(id => @live.get(id) else @retired[id])
 }
