@@ -58,13 +58,24 @@ pub type Flash {
   }
   claim every method { identical(@pages, old @pages) }
 
+  // No block holds more pages than were written to it, or than it has room for.
+  claim every id: Id<Block> {
+    if @live.get(id) is some(block) {
+      @homes.members_of(id).size <= block.written <= @pages_per_block
+    }
+  }
+
 // Returns unworn flash with a block for each limit. The logical pages fill the first blocks.
 pub fn Flash.new(limits: [EraseLimit], pages_per_block: PagesPerBlock, page_count: Size) -> Flash {
   require page_count <= limits.size * pages_per_block
+  claim never panics
+  claim result.pages_per_block == pages_per_block
   claim result.live.size() == limits.size and result.retired.is_empty()
   claim result.pages.size() == page_count and result.limits == limits
   claim every id: Id<Block> {
-    if result.live.get(id) is some(block) { is_new(block, limits) }
+    if result.live.get(id) is some(block) {
+      is_new(block, limits) and block.written == result.valid_pages(id).size
+    }
   }
 
   var live = IdMap<Block>.new(), pages = IdMap<Page>.new(), homes = Groups<Block, Page>.new()
@@ -74,6 +85,12 @@ pub fn Flash.new(limits: [EraseLimit], pages_per_block: PagesPerBlock, page_coun
     invariant every at, id in ids { live.get(id) is some(block) and block.number == at }
     invariant every id: Id<Block> {
       if live.get(id) is some(block) { ids.get(block.number) == id and is_new(block, limits) }
+    }
+
+    invariant every id: Id<Block> {
+      if live.get(id) is some(block) {
+        homes.members_of(id).size == block.written <= pages_per_block
+      }
     }
 
     invariant homes.joins(live, pages)
@@ -87,8 +104,16 @@ pub fn Flash.new(limits: [EraseLimit], pages_per_block: PagesPerBlock, page_coun
     for filled in 0..written {
       invariant pages.size() == min(page_count, number * pages_per_block) + filled
       invariant homes.joins(live, pages)
+      invariant every id: Id<Block> {
+        if live.get(id) is some(block) {
+          homes.members_of(id).size == if id == home { filled } else { block.written }
+        }
+      }
 
-      homes.put(home, pages.add(Page {}))
+      page = pages.add(Page {})
+      spec before = homes
+      homes.put(home, page)
+      proof counts_after_move(before, homes, page, home)
     }
   }
 
@@ -124,7 +149,18 @@ pub fn Flash.write(edit self, page: Id<Page>, block: Id<Block>) {
   // Writing doesn't wear or retire any block.
   claim every id: Id<Block> { @wear_of(id) == (old self).wear_of(id) }
 
+  // It takes the room of one page, in that block alone.
+  claim @live.get(block) is some(after) and after.written == (old @live).at(block).written + 1
+  claim every other: Id<Block> { other == block or @live.get(other) == (old @live).get(other) }
+  claim every id: Id<Block> {
+    @valid_pages(id).size
+      == (old self).valid_pages(id).size + Int(id == block) - Int((old self).home_of(page) == id)
+  }
+
+  claim never panics
+
   @homes.put(block, page)
+  proof counts_after_move(old @homes, @homes, page, block)
   @live.at(block).written += 1
 }
 
@@ -140,6 +176,12 @@ pub fn Flash.erase(edit self, block: Id<Block>) {
   }
 
   claim identical(@homes, old @homes)
+
+  // It empties or retires that block alone.
+  claim @retired.size == old @retired.size + Int(not @live.has(block))
+  claim if @live.get(block) is some(after) { after.written == 0 }
+  claim every other: Id<Block> { other == block or @live.get(other) == (old @live).get(other) }
+  claim never panics
 
   erased = Block { ..@live.at(block), erases: @live.at(block).erases + 1, written: 0 }
   if erased.erases == erased.limit {
@@ -179,4 +221,39 @@ pub fn Flash.blocks(self) -> List<Block> {
   claim result.count(block => block.is_retired()) == @retired.size
 
   @ids.map(id => @live.get(id) else @retired[id])
+}
+
+// Moving a page takes one from the count of the block that had it, and adds one to its new block's.
+proof fn counts_after_move(
+  before: Groups<Block, Page>,
+  after: Groups<Block, Page>,
+  page: Id<Page>,
+  home: Id<Block>,
+) {
+  require every other: Id<Page> {
+    after.owner_of(other) == if other == page { some(home) } else { before.owner_of(other) }
+  }
+
+  claim every id: Id<Block> {
+    after.members_of(id).size
+      == before.members_of(id).size + Int(id == home) - Int(before.owner_of(page) == id)
+  } by {
+    spec (had, has) = (before.members_of(id), after.members_of(id))
+    if (id == home) == (before.owner_of(page) == id) {
+      same_pages_same_count(had, has)
+    } else if id == home {
+      same_pages_same_count(had + [page], has)
+    } else {
+      same_pages_same_count(had, has + [page])
+    }
+  }
+}
+
+proof fn same_pages_same_count(a: [Id<Page>], b: [Id<Page>]) {
+  require a.all_distinct(page => page), every page in a { b.has(page) }
+  require b.all_distinct(page => page), every page in b { a.has(page) }
+  claim a.size == b.size
+
+  pigeonhole(a, page => page, b)
+  pigeonhole(b, page => page, a)
 }
