@@ -10,11 +10,15 @@ import ./ranking { Ranking }
 // host's writes, one for moved pages, and one to open when that fills up.
 pub const min_spare_blocks = 3
 
+// An IdMap holds no more values than this.
+pub const max_pages = 4_294_967_295
+
 // The logical pages fill `data_blocks` blocks exactly, and the other blocks are spare.
 pub data Geometry { limits: List<EraseLimit>, pages_per_block: PagesPerBlock, data_blocks: Size }
-  where data_blocks + min_spare_blocks <= limits.size
+  where data_blocks + min_spare_blocks <= limits.size, limits.size * pages_per_block <= max_pages
 
 // A live block is free, open for writing, or closed. Ranking it as a victim is what closes it.
+// While the drive is working on a block, it's none of those, and is said to be in hand.
 pub type Drive {
   pub readonly flash: Flash,
   pub readonly writes: Size = 0,         // pages that the host has written
@@ -30,8 +34,65 @@ pub type Drive {
   open_for_host: Id<Block>? = none,
   open_for_moves: Id<Block>? = none,
 }
+  claim @flash.ids.size * @flash.pages_per_block <= max_pages
+  claim @free.block_count() == @victims.block_count() == @youngest.block_count() == @flash.ids.size
+  claim @free_count == @free.size()
+
+  // A free block is live and empty, and a closed one is live. No block is in two states.
+  claim every number, id in @flash.ids {
+    if @free.ranks(number) {
+      @flash.live.get(id) is some(block)
+        and block.written == 0
+        and not @victims.ranks(number)
+        and not @is_open(id)
+    }
+  }
+  claim every number, id in @flash.ids {
+    if @victims.ranks(number) { @flash.live.has(id) and not @is_open(id) }
+  }
+  claim every number in 0..@flash.ids.size {
+    if @youngest.ranks(number) { @victims.ranks(number) }
+  }
+
+  // An open block is live, and has room.
+  claim if @open_for_host is some(id) { has_room(@flash, id) and @open_for_moves != id }
+  claim if @open_for_moves is some(id) { has_room(@flash, id) }
+
+spec fn has_room(flash: Flash, id: Id<Block>) -> Bool {
+  flash.live.get(id) is some(block) and block.written < flash.pages_per_block
+}
+
+spec fn Drive.is_open(self, id: Id<Block>) -> Bool { @open_for_host == id or @open_for_moves == id }
+
+spec fn Drive.is_closed(self, id: Id<Block>) -> Bool {
+  @flash.live.get(id) is some(block) and @victims.ranks(block.number)
+}
+
+spec fn Drive.is_in_hand(self, id: Id<Block>) -> Bool {
+  @flash.live.get(id) is some(block)
+    and not @free.ranks(block.number)
+    and not @victims.ranks(block.number)
+    and not @is_open(id)
+}
+
+spec fn Drive.is_blank(self, id: Id<Block>) -> Bool {
+  @flash.live.get(id) is some(block) and block.written == 0
+}
+
+// How many pages the garbage collector can move before it runs out of blocks.
+spec fn Drive.room_for_moves(self) -> Int {
+  @free_count * @flash.pages_per_block
+    + if @open_for_moves is some(id) and @flash.live.get(id) is some(block) {
+      @flash.pages_per_block - block.written
+    } else {
+      0
+    }
+}
 
 pub fn Drive.new(geometry: Geometry, leveling: Leveling) -> Drive {
+  claim never panics
+  claim result.flash.pages.size() == geometry.data_blocks * geometry.pages_per_block
+
   page_count = geometry.data_blocks * geometry.pages_per_block
   unworn = Flash(geometry.limits, geometry.pages_per_block, page_count)
   ids = unworn.ids
@@ -44,7 +105,12 @@ pub fn Drive.new(geometry: Geometry, leveling: Leveling) -> Drive {
     youngest: Ranking(ids.size),
   }
 
-  for id in ids {
+  for number, id in ids {
+    invariant drive.open_for_host is none and drive.open_for_moves is none
+    invariant every later in number..ids.size {
+      not drive.free.ranks(later) and not drive.victims.ranks(later)
+    }
+
     if drive.flash.valid_pages(id).is_empty() { drive.release(id) } else { drive.rank(id) }
   }
 
@@ -54,13 +120,22 @@ pub fn Drive.new(geometry: Geometry, leveling: Leveling) -> Drive {
 // Writes a logical page. Returns false if the drive is worn out, which leaves the page where it can
 // still be read.
 pub fn Drive.write(edit self, page_number: Size) -> Bool {
-  block = @open_for_host else (@open_host_block() else return false)
+  require page_number < @flash.pages.size()
+  claim never panics except [plus_one]
+
+  block = @open_for_host.take() else (@open_host_block() else return false)
   @open_for_host = @store(@flash.pages.id_at(page_number), block)
-  @writes += 1
+  @writes = plus_one(@writes)
   true
 }
 
+// This overflows at 2^56, which would take decades of simulation.
+pub fn plus_one(count: Size) -> Size { count + 1 }
+
 fn Drive.open_host_block(edit self) -> Id<Block>? {
+  claim never panics except [plus_one]
+  claim if result is some(block) { @is_in_hand(block) and @is_blank(block) }
+
   while @free_count <= @reserve() and @next_victim() is some(victim) { @collect(victim) }
 
   // The last free block is kept for the garbage collector.
@@ -73,6 +148,11 @@ fn Drive.reserve(self) -> Int { max(2, (@flash.live.size() - @data_blocks) / 4) 
 // Returns the closed block with the fewest valid pages, if collecting it would gain room and there
 // is somewhere to move those pages.
 fn Drive.next_victim(self) -> Id<Block>? {
+  claim never panics
+  claim if result is some(block) {
+    @is_closed(block) and @flash.valid_pages(block).size <= @room_for_moves()
+  }
+
   victim = @flash.ids[try @victims.first()]
   valid = @flash.valid_pages(victim).size
   room = @free_count * @flash.pages_per_block
@@ -81,11 +161,16 @@ fn Drive.next_victim(self) -> Id<Block>? {
 }
 
 fn Drive.collect(edit self, victim: Id<Block>) {
+  proved require @is_closed(victim), @flash.valid_pages(victim).size <= @room_for_moves()
+  claim never panics except [plus_one]
+
   @unrank(victim)
   while @flash.valid_pages(victim).last() is some(page) {
-    block = @open_for_moves else @take_free_block()
+    invariant @is_in_hand(victim) and @flash.valid_pages(victim).size <= @room_for_moves()
+
+    block = @open_for_moves.take() else @take_free_block()
     @open_for_moves = @store(page, block)
-    @moves += 1
+    @moves = plus_one(@moves)
   }
 
   if not @erase(victim) { return }
@@ -95,6 +180,10 @@ fn Drive.collect(edit self, victim: Id<Block>) {
 // Returns the least worn closed block, if the policy wants its data in the one that was just
 // erased.
 fn Drive.swap_partner(self, erased: Id<Block>) -> Id<Block>? {
+  proved require @flash.live.has(erased)
+  claim never panics
+  claim if result is some(block) { @is_closed(block) }
+
   younger = @flash.ids[try @youngest.first()]
   if @flash.valid_pages(younger).is_empty() { return none }
   if @leveling.should_swap(@flash.live.at(erased), @flash.live.at(younger)) {
@@ -106,10 +195,16 @@ fn Drive.swap_partner(self, erased: Id<Block>) -> Id<Block>? {
 
 // Moves cold data to a worn block, which can then rest, and frees the younger block that held it.
 fn Drive.swap(edit self, worn: Id<Block>, younger: Id<Block>) {
+  proved require @is_in_hand(worn), @is_blank(worn), @is_closed(younger)
+  claim never panics except [plus_one]
+
   @unrank(younger)
   while @flash.valid_pages(younger).last() is some(page) {
+    invariant @is_in_hand(worn) and @is_in_hand(younger)
+    invariant @flash.valid_pages(younger).size <= @flash.room_in(worn)
+
     @flash.write(page, worn)
-    @moves += 1
+    @moves = plus_one(@moves)
   }
 
   @rank(worn)
@@ -118,6 +213,10 @@ fn Drive.swap(edit self, worn: Id<Block>, younger: Id<Block>) {
 
 // Returns false if that erase retired the block.
 fn Drive.erase(edit self, block: Id<Block>) -> Bool {
+  proved require @is_in_hand(block), @flash.valid_pages(block).is_empty()
+  claim never panics
+  claim if result { @is_in_hand(block) and @is_blank(block) }
+
   @flash.erase(block)
   survived = @flash.live.has(block)
   if not survived { @losses.push(@writes) }
@@ -126,6 +225,22 @@ fn Drive.erase(edit self, block: Id<Block>) -> Bool {
 
 // Writes a page to an open block. Returns that block, or closes it and returns none if it's full.
 fn Drive.store(edit self, page: Id<Page>, block: Id<Block>) -> Id<Block>? {
+  proved require @flash.pages.has(page), @is_in_hand(block), has_room(@flash, block)
+  claim never panics
+  claim if result is some(open) {
+    open == block and @is_in_hand(block) and has_room(@flash, block)
+  }
+
+  claim (result is none) == ((old @flash).room_in(block) == 1)
+  claim @flash.room_in(block) == (old @flash).room_in(block) - 1
+  claim every other: Id<Block> {
+    if other != block and (old self).is_in_hand(other) {
+      @is_in_hand(other)
+        and @flash.valid_pages(other).size
+          == (old @flash).valid_pages(other).size - Int((old @flash).home_of(page) == other)
+    }
+  }
+
   former = @flash.home_of(page)
   @flash.write(page, block)
   if @victims.has(@number_of(former)) { @rank(former) }
@@ -135,6 +250,13 @@ fn Drive.store(edit self, page: Id<Page>, block: Id<Block>) -> Id<Block>? {
 }
 
 fn Drive.take_free_block(edit self) -> Id<Block> {
+  proved require @free_count > 0
+  claim never panics
+  claim @is_in_hand(result) and @is_blank(result) and @free_count == old @free_count - 1
+  claim every other: Id<Block> {
+    if (old self).is_in_hand(other) { @is_in_hand(other) and other != result }
+  }
+
   number = @free.first() else panic("the caller has made sure that a block is free")
   @free.remove(number)
   @free_count -= 1
@@ -142,17 +264,28 @@ fn Drive.take_free_block(edit self) -> Id<Block> {
 }
 
 fn Drive.release(edit self, block: Id<Block>) {
+  proved require @is_in_hand(block), @is_blank(block)
+  claim never panics
+
   @free.put(@number_of(block), @wear_of(block))
   @free_count += 1
 }
 
 fn Drive.unrank(edit self, block: Id<Block>) {
-  @victims.remove(@number_of(block))
-  @youngest.remove(@number_of(block))
+  proved require @is_closed(block)
+  claim never panics
+  claim @is_in_hand(block)
+
+  number = @number_of(block)
+  @victims.remove(number)
+  @youngest.remove(number)
 }
 
 // Ranks a block that has just been closed, or again when one of its pages has gone stale.
 fn Drive.rank(edit self, block: Id<Block>) {
+  proved require @is_in_hand(block) or @is_closed(block)
+  claim never panics
+
   (number, wear) = (@number_of(block), @wear_of(block))
   valid = @flash.valid_pages(block).size
   @victims.put(number, valid * (most_wear + 1) + wear)

@@ -1,6 +1,6 @@
 // Turns what the engineer asked for into a wafer, a drive and a workload, and runs each policy.
 import cores
-import ./drive { Geometry, min_spare_blocks }
+import ./drive { Geometry, max_pages, min_spare_blocks }
 import ./endurance { Endurance }
 import ./flash { PagesPerBlock }
 import ./policy { Leveling, Policy, WearGap }
@@ -60,10 +60,7 @@ fn Request.data_blocks(self) -> Size {
   dies = @layout.die_count()
   if dies == 0 { fail Problem.no_dies }
 
-  // An IdMap holds no more values than this.
-  if i128(dies) * @layout.blocks_per_die * @pages_per_block > u32.max_value() {
-    fail Problem.too_large
-  }
+  if i128(dies) * @layout.blocks_per_die * @pages_per_block > max_pages { fail Problem.too_large }
 
   blocks = dies * @layout.blocks_per_die
   data_blocks = blocks * (workload.whole - @spare.units) / workload.whole
