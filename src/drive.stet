@@ -58,6 +58,18 @@ pub type Drive {
   claim if @open_for_host is some(id) { has_room(@flash, id) and @open_for_moves != id }
   claim if @open_for_moves is some(id) { has_room(@flash, id) }
 
+  // Each retired block has one loss, which is dated by the writes before it, and never changes.
+  claim @losses.size == @flash.retired.size
+  claim every method { @adds_losses_to(old @losses, old @writes) }
+
+  claim every method {
+    @flash.limits == old @flash.limits and @flash.pages.size() == old @flash.pages.size()
+  }
+
+pub spec fn Drive.adds_losses_to(self, earlier: [Size], date: Int) -> Bool {
+  earlier.size <= @losses.size and every at, loss in @losses { loss == (earlier.get(at) else date) }
+}
+
 spec fn has_room(flash: Flash, id: Id<Block>) -> Bool {
   flash.live.get(id) is some(block) and block.written < flash.pages_per_block
 }
@@ -92,6 +104,7 @@ spec fn Drive.room_for_moves(self) -> Int {
 pub fn Drive.new(geometry: Geometry, leveling: Leveling) -> Drive {
   claim never panics
   claim result.flash.pages.size() == geometry.data_blocks * geometry.pages_per_block
+  claim result.flash.limits == geometry.limits and result.writes == 0 and result.losses.is_empty()
 
   page_count = geometry.data_blocks * geometry.pages_per_block
   unworn = Flash(geometry.limits, geometry.pages_per_block, page_count)
@@ -122,6 +135,7 @@ pub fn Drive.new(geometry: Geometry, leveling: Leveling) -> Drive {
 pub fn Drive.write(edit self, page_number: Size) -> Bool {
   require page_number < @flash.pages.size()
   claim never panics except [plus_one]
+  claim @writes == old @writes + Int(result)
 
   block = @open_for_host.take() else (@open_host_block() else return false)
   @open_for_host = @store(@flash.pages.id_at(page_number), block)

@@ -1,5 +1,6 @@
 // Replays a workload on a new drive, under one policy.
 import ./drive { Drive, Geometry }
+import ./endurance { EraseLimit }
 import ./flash { Block }
 import ./policy { Leveling, Policy }
 import ./workload { Workload }
@@ -23,11 +24,56 @@ pub data Outcome {
   ending: Ending,
 }
 
+// It lists a block for each limit, in order. A block counts as retired exactly when its erases have
+// reached its limit, and there's one loss for each such block.
+pub spec fn Outcome.accounts_for(self, limits: [EraseLimit]) -> Bool {
+  @blocks.size == limits.size
+    and every number, block in @blocks {
+      block.number == number
+        and block.limit == limits[number]
+        and block.erases <= block.limit
+        and block.is_retired() == (block.erases == limits[number])
+    }
+    and @losses.size == @blocks.count(block => block.is_retired())
+}
+
+// The losses are in the order of their dates, and none is later than the last write.
+spec fn are_in_order(losses: [Size], writes: Int) -> Bool {
+  every at, loss in losses { loss <= writes and (at == 0 or losses[at - 1] <= loss) }
+}
+
+// The stream went on until the trial's end, unless the drive wore out, and no further.
+spec fn Trial.stops_at(self, ending: Ending, losses: [Size], writes: Int) -> Bool {
+  match ending {
+    :end_of_stream => @length is some(length) and writes == length
+    :tenth_loss => @length is none and losses.size >= 10 and losses[9] == writes - 1
+    :worn_out => if @length is some(length) {
+      writes < length
+    } else {
+      losses.size < 10 or losses[9] == writes
+    }
+  }
+}
+
 pub fn Trial.run(self, leveling: Leveling) -> Outcome {
+  claim never panics except [drive.plus_one]
+  claim result.policy == leveling.policy and result.accounts_for(@geometry.limits)
+  claim are_in_order(result.losses, result.writes)
+  claim @stops_at(result.ending, result.losses, result.writes)
+
   var device = Drive(@geometry, leveling)
   ending = @write_stream(edit device)
+  outcome_of(device, leveling.policy, ending)
+}
+
+fn outcome_of(device: Drive, chosen: Policy, ending: Ending) -> Outcome {
+  claim result.blocks == device.flash.blocks() and result.accounts_for(device.flash.limits)
+  claim result.losses == device.losses
+    and result.writes == device.writes
+    and result.moves == device.moves
+
   Outcome {
-    policy: leveling.policy,
+    policy: chosen,
     blocks: device.flash.blocks(),
     losses: device.losses,
     writes: device.writes,
@@ -37,8 +83,22 @@ pub fn Trial.run(self, leveling: Leveling) -> Outcome {
 }
 
 fn Trial.write_stream(self, edit device: Drive) -> Ending {
+  proved require device.flash.pages.size() == @workload.page_count()
+  proved require device.writes == 0, device.losses.is_empty()
+  claim never panics except [drive.plus_one]
+  claim device.flash.limits == old device.flash.limits
+  claim are_in_order(device.losses, device.writes)
+    and @stops_at(result, device.losses, device.writes)
+
   var stream = @workload.stream()
   loop {
+    invariant are_in_order(device.losses, device.writes)
+    invariant if @length is some(length) {
+      device.writes <= length
+    } else {
+      device.losses.size < 10 or device.losses[9] == device.writes - 1
+    }
+
     if @length == device.writes { return :end_of_stream }
     if @length is none and device.losses.size >= 10 { return :tenth_loss }
     if not device.write(stream.next_page()) { return :worn_out }

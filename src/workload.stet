@@ -10,7 +10,9 @@ pub const whole = 10_000
 // The hot pages are the first ones. Each write picks the hot or the cold pages, and then any one of
 // them with equal chance.
 pub data Workload { hot_pages: Size, cold_pages: Size, hot_writes: Percent, seed: u64 }
-  where hot_pages > 0 or hot_writes == 0, cold_pages > 0 or hot_writes == 100
+  where hot_pages > 0 or hot_writes == 0,
+    cold_pages > 0 or hot_writes == 100,
+    hot_pages + cold_pages <= u32.max_value()
 
 // There are writes for a kind of page, and no page of that kind.
 pub type Unwritable = no_hot_pages | no_cold_pages
@@ -28,12 +30,15 @@ pub fn Workload.new(pages: u32, hot_share: Percent, hot_writes: Percent, seed: u
 
 pub fn Workload.page_count(self) -> Int { @hot_pages + @cold_pages }
 
-pub type Stream { workload: Workload, rng: random.Rng }
+pub type Stream { pub readonly workload: Workload, rng: random.Rng }
 
 pub fn Workload.stream(self) -> Stream { Stream { workload: self, rng: random.new(@seed) } }
 
 // Returns the number of the next logical page to write.
 pub fn Stream.next_page(edit self) -> Size {
+  claim never panics
+  claim result < @workload.page_count()
+
   if @rng.below(whole) < @workload.hot_writes.units {
     @rng.below(@workload.hot_pages)
   } else {
