@@ -30,6 +30,15 @@ pub fn Endurance.limit_for(self, quality: Quality) -> EraseLimit {
       < 100 * best_quality
   }
 
+  // It's only held there if the exact value is beyond that bound, or within one erase of it.
+  claim if result > @minimum {
+    (result - 1 - @nominal) * 100 * best_quality < @nominal * @variation * quality
+  }
+
+  claim if result < @maximum {
+    (result + 1 - @nominal) * 100 * best_quality > @nominal * @variation * quality
+  }
+
   swing = @nominal * @variation
   (@nominal + swing * quality / (100 * best_quality)).clamp(@minimum, @maximum)
 }

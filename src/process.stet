@@ -29,6 +29,7 @@ fn Variation.quality_at(self, x: F64, y: F64) -> Quality {
 // that stripes across the dies: the first block of every die, then the second, and so on.
 pub fn fabricate(layout: Wafer, rating: Endurance, seed: u64) -> List<Site> {
   claim every site in result { rating.minimum <= site.limit <= rating.maximum }
+  claim every site in result { site.limit == rating.limit_for(site.quality) }
   claim every a in result {
     every b in result {
       if a.quality <= b.quality { a.limit <= b.limit }

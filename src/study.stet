@@ -2,7 +2,7 @@
 import cores
 import ./drive { Geometry, max_pages, min_spare_blocks }
 import ./endurance { Endurance }
-import ./flash { PagesPerBlock }
+import ./flash { Block, PagesPerBlock }
 import ./policy { Leveling, Policy, WearGap }
 import ./process { Site }
 import ./replay { Outcome, Trial }
@@ -36,6 +36,27 @@ pub table Problem | message: LogLine {
 }
 
 pub fn Request.run(self) -> Study {
+  claim if succeeds {
+    result.layout == @layout
+      and identical(result.sites, process.fabricate(@layout, @rating, @wafer_seed))
+      and result.trial.geometry.limits == result.sites.map(site => site.limit)
+  }
+
+  // Every policy is replayed on that one trial, and nothing else goes into its outcome.
+  claim if succeeds {
+    result.outcomes.size == @policies.size and every at, chosen in @policies {
+      result.outcomes[at]
+        == result.trial.run(Leveling { policy: chosen, nominal: @rating.nominal, gap: @gap })
+    }
+  }
+
+  claim if succeeds {
+    every outcome in result.outcomes {
+      outcome.accounts_for(result.trial.geometry.limits)
+        and fits_the_wafer(outcome.blocks, result.sites, @rating)
+    }
+  }
+
   data_blocks = @data_blocks()
   page_count = u32(data_blocks * @pages_per_block)
   writes = Workload(page_count, @hot_pages, @hot_writes, @workload_seed) catch e {
@@ -53,6 +74,18 @@ pub fn Request.run(self) -> Study {
     @policies.map(chosen => Leveling { policy: chosen, nominal: @rating.nominal, gap: @gap })
   outcomes = cores.map(levelings, leveling => trial.run(leveling))
   Study { layout: @layout, sites, trial, outcomes }
+}
+
+// Each block was simulated with the limit of its own site. That's within the bounds, and no lower
+// than the limit of a block of worse quality.
+spec fn fits_the_wafer(blocks: [Block], sites: [Site], rating: Endurance) -> Bool {
+  blocks.size == sites.size and every number, block in blocks {
+    block.limit == sites[number].limit
+      and rating.minimum <= block.limit <= rating.maximum
+      and every other, site in sites {
+        if site.quality <= sites[number].quality { blocks[other].limit <= block.limit }
+      }
+  }
 }
 
 // Returns how many blocks the logical pages fill, which is rounded down.
