@@ -82,11 +82,9 @@ pub fn Flash.new(limits: [EraseLimit], pages_per_block: PagesPerBlock, page_coun
   var ids = List<Id<Block>>()
   for number, limit in limits {
     invariant ids.size == number
-    invariant every at, id in ids { live.get(id) is some(block) and block.number == at }
-    invariant every id: Id<Block> {
-      if live.get(id) is some(block) { ids.get(block.number) == id and is_new(block, limits) }
-    }
 
+    // A block's number is its place in `ids`.
+    invariant every at, id in ids { live.get(id) is some(block) and block.number == at }
     invariant every id: Id<Block> {
       if live.get(id) is some(block) {
         homes.members_of(id).size == block.written <= pages_per_block
@@ -103,7 +101,6 @@ pub fn Flash.new(limits: [EraseLimit], pages_per_block: PagesPerBlock, page_coun
     ids.push(home)
     for filled in 0..written {
       invariant pages.size() == min(page_count, number * pages_per_block) + filled
-      invariant homes.joins(live, pages)
       invariant every id: Id<Block> {
         if live.get(id) is some(block) {
           homes.members_of(id).size == if id == home { filled } else { block.written }

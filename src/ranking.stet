@@ -68,8 +68,8 @@ pub fn Ranking.first(self) -> Size? {
     never_beats_the_root(self, node)
   }
 
+  // A ranked winner is among the blocks that `size` counts.
   prove winner.score == absent or range_list(0, @block_count())[winner.block] == winner.block
-  proof count_range(range_list(0, @block_count()), block => @ranks(block))
   if winner.score == absent { none } else { winner.block }
 }
 
@@ -123,10 +123,13 @@ fn Ranking.update(edit self, entry: Entry) {
   @nodes[node] = entry
   spec start = @nodes
   while node > 1 {
-    // Only the match above `node` is still to be played, and the leaves stay as they are.
     invariant 1 <= node < @nodes.size and @nodes.size == start.size
-    invariant every other in 1..@nodes.size / 2 { other == node / 2 or holds_winner(@nodes, other) }
+
+    // The leaves stay as they are.
     invariant every leaf in @nodes.size / 2..@nodes.size { @nodes[leaf] == start[leaf] }
+
+    // Only the match above `node` is still to be played.
+    invariant every other in 1..@nodes.size / 2 { other == node / 2 or holds_winner(@nodes, other) }
 
     node /= 2
     winner = winner_of(@nodes[2 * node], @nodes[2 * node + 1])
@@ -143,10 +146,7 @@ proof fn never_beats_the_root(ranking: Ranking, node: Int) {
   require 1 <= node < ranking.nodes.size
   claim not beats(ranking.nodes[node], ranking.nodes[1])
 
-  if node > 1 {
-    never_beats_the_root(ranking, node / 2)
-    prove holds_winner(ranking.nodes, node / 2)
-  }
+  if node > 1 { never_beats_the_root(ranking, node / 2) }
 }
 
 proof fn comes_from_a_leaf(ranking: Ranking, node: Int) {
@@ -156,7 +156,6 @@ proof fn comes_from_a_leaf(ranking: Ranking, node: Int) {
     or ranking.score_of(ranking.nodes[node].block) == ranking.nodes[node].score
 
   if node < ranking.block_count() {
-    prove holds_winner(ranking.nodes, node)
     comes_from_a_leaf(ranking, 2 * node)
     comes_from_a_leaf(ranking, 2 * node + 1)
   }

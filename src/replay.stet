@@ -92,7 +92,6 @@ fn Trial.write_stream(self, edit device: Drive) -> Ending {
 
   var stream = @workload.stream()
   loop {
-    invariant are_in_order(device.losses, device.writes)
     invariant if @length is some(length) {
       device.writes <= length
     } else {
