@@ -169,3 +169,10 @@ test "a legend gives the colors that its map uses" {
   expect legend_ends(svg_named("static.svg")) == [life]
   expect legend_ends(svg_named("comparison.svg")) == [limits, life]
 }
+
+test "the comparison's table has each cell under its heading, and the columns in order" {
+  table_svg = between(svg_of(four_policies(), "comparison.svg"), `<g font-size="14">`, "</g>")[0]
+  places = between(table_svg, "<text ", " text-anchor")
+  columns = [0, 250, 405, 560, 715, 870, 1025, 1180]
+  expect places == List.filled_by(5 * 8, at => "x=\"{columns[at % 8]}\" y=\"{18 + 26 * (at / 8)}\"")
+}
