@@ -50,7 +50,7 @@ pub Options is cli.Cli {
 
 pub fn Options.request(self) -> Request {
   claim never panics
-  claim result.rating.nominal == @endurance
+  claim result.rating.nominal == @endurance and result.length == @writes
 
   // Unless they're given, the bounds are half the endurance, rounded up, and twice the endurance.
   claim if @min_endurance is some(given) {

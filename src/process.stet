@@ -28,6 +28,7 @@ fn Variation.quality_at(self, x: F64, y: F64) -> Quality {
 // Returns a site for every block, in the order in which the drive numbers them. As in a real drive,
 // that stripes across the dies: the first block of every die, then the second, and so on.
 pub fn fabricate(layout: Wafer, rating: Endurance, seed: u64) -> List<Site> {
+  claim result.size == layout.die_count() * layout.blocks_per_die
   claim every site in result { rating.minimum <= site.limit <= rating.maximum }
   claim every site in result { site.limit == rating.limit_for(site.quality) }
   claim every a in result {

@@ -42,6 +42,17 @@ pub fn Request.run(self) -> Study {
       and result.trial.geometry.limits == result.sites.map(site => site.limit)
   }
 
+  // The rest of the trial is what was asked for, whichever policies are compared.
+  claim if succeeds {
+    result.trial.length == @length
+      and result.trial.geometry.pages_per_block == @pages_per_block
+      and result.trial.geometry.data_blocks == result.sites.size * (10_000 - @spare.units) / 10_000
+      and result.trial.workload.hot_pages
+        == result.trial.workload.page_count() * @hot_pages.units / 10_000
+      and result.trial.workload.hot_writes == @hot_writes
+      and result.trial.workload.seed == @workload_seed
+  }
+
   // Every policy is replayed on that one trial, and nothing else goes into its outcome.
   claim if succeeds {
     result.outcomes.size == @policies.size and every at, chosen in @policies {

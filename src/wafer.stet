@@ -23,17 +23,27 @@ pub data Wafer {
 pub fn to_float(length: Millimeters) -> F64 { F64(length.units) / 100.0 }
 
 // Counts the dies without listing them, so that a caller can refuse a layout that's too large.
-pub fn Wafer.die_count(self) -> Int { @row_sizes().sum() }
+pub fn Wafer.die_count(self) -> Int {
+  claim never panics
+
+  @row_sizes().sum()
+}
 
 // Returns the dies in reading order.
 pub fn Wafer.dies(self) -> List<Rectangle> {
+  claim result.size == @die_count()
+
   width = to_float(@die_width)
   height = to_float(@die_height)
   row_sizes = @row_sizes()
   var dies = List<Rectangle>()
   for row, size in row_sizes {
+    invariant dies.size == row_sizes[..row].sum()
+
     top = (F64(row) - F64(row_sizes.size) / 2.0) * height
     for column in 0..size {
+      invariant dies.size == row_sizes[..row].sum() + column
+
       dies.push(Rectangle { left: (F64(column) - F64(size) / 2.0) * width, top, width, height })
     }
   }
@@ -44,6 +54,9 @@ pub fn Wafer.dies(self) -> List<Rectangle> {
 // Returns how many dies are in each row. Along each axis, the wafer's center is either on a die or
 // between two, and this takes the alignment that fits the most dies.
 fn Wafer.row_sizes(self) -> List<Int> {
+  claim never panics
+  claim are_row_sizes(result)
+
   var best = List<Int>()
   for row_parity in 0..2 {
     for column_parity in 0..2 {
@@ -55,8 +68,16 @@ fn Wafer.row_sizes(self) -> List<Int> {
   best
 }
 
+// At most a million of the smallest dies fit across the largest wafer, so no count overflows.
+spec fn are_row_sizes(sizes: [Int]) -> Bool {
+  sizes.size <= 1_000_000 and every size in sizes { 0 <= size <= 1_000_000 }
+}
+
 // The number of rows has one parity, and the size of every row has the other, so columns line up.
 fn Wafer.aligned_row_sizes(self, row_parity: Int, column_parity: Int) -> List<Int> {
+  claim never panics
+  claim are_row_sizes(result)
+
   usable = @diameter.units - 2 * @edge.units
   if usable <= 0 { return [] }
 
@@ -64,6 +85,12 @@ fn Wafer.aligned_row_sizes(self, row_parity: Int, column_parity: Int) -> List<In
   List.filled_by(rows, row => {
     // A row can be as long as the chord at its outer side, which is `span` from its mirror image.
     span = max(rows - 2 * row, 2 * (row + 1) - rows) * @die_height.units
+    prove 0 <= span <= rows * @die_height.units <= usable
+    prove span * span <= usable * usable by {
+      scaling_keeps_order(span, usable, span)
+      scaling_keeps_order(span, usable, usable)
+    }
+
     chord = (usable * usable - span * span).isqrt()
     round_down_to_parity(chord / @die_width.units, column_parity)
   })
