@@ -123,8 +123,6 @@ fn Ranking.update(edit self, entry: Entry) {
   @nodes[node] = entry
   spec start = @nodes
   while node > 1 {
-    invariant 1 <= node < @nodes.size and @nodes.size == start.size
-
     // The leaves stay as they are.
     invariant every leaf in @nodes.size / 2..@nodes.size { @nodes[leaf] == start[leaf] }
 

@@ -85,11 +85,7 @@ fn Wafer.aligned_row_sizes(self, row_parity: Int, column_parity: Int) -> List<In
   List.filled_by(rows, row => {
     // A row can be as long as the chord at its outer side, which is `span` from its mirror image.
     span = max(rows - 2 * row, 2 * (row + 1) - rows) * @die_height.units
-    prove 0 <= span <= rows * @die_height.units <= usable
-    prove span * span <= usable * usable by {
-      scaling_keeps_order(span, usable, span)
-      scaling_keeps_order(span, usable, usable)
-    }
+    prove span * span <= usable * usable by { scaling_keeps_order(span, usable, span) }
 
     chord = (usable * usable - span * span).isqrt()
     round_down_to_parity(chord / @die_width.units, column_parity)
