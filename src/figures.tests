@@ -1,8 +1,10 @@
 import ./drive { Geometry }
+import ./endurance { Endurance }
+import ./painter
 import ./policy { Policy }
 import ./process { Site }
 import ./replay { Trial }
-import ./wafer { Wafer }
+import ./wafer { Hundredths, Wafer }
 import ./workload { Workload }
 
 // Two dies side by side, with two blocks each. A millimeter is 8 pixels in a map of its own.
@@ -175,4 +177,47 @@ test "the comparison's table has each cell under its heading, and the columns in
   places = between(table_svg, "<text ", " text-anchor")
   columns = [0, 250, 405, 560, 715, 870, 1025, 1180]
   expect places == List.filled_by(5 * 8, at => "x=\"{columns[at % 8]}\" y=\"{18 + 26 * (at / 8)}\"")
+}
+
+// Four square dies in the middle of a 200 mm wafer, whose blocks are unworn unless they're retired.
+fn four_dies(side: Int, blocks_per_die: Int, retired: [Int]) -> Study {
+  layout = Wafer {
+    diameter: 200,
+    edge: Hundredths.units(10_000 - 150 * side),
+    die_width: Hundredths.units(100 * side),
+    die_height: Hundredths.units(100 * side),
+    blocks_per_die,
+  }
+
+  sites =
+    process.fabricate(layout, Endurance { nominal: 9, minimum: 9, maximum: 9, variation: 0 }, 1)
+  blocks = List.filled_by(sites.size, number => {
+    Block { number, limit: 9, erases: if retired.has(number) { 9 } else { 0 } }
+  })
+
+  base = two_dies()
+  geometry = Geometry { ..base.trial.geometry, limits: sites.map(site => site.limit) }
+  Study {
+    layout,
+    sites,
+    trial: Trial { ..base.trial, geometry },
+    outcomes: [Outcome { ..base.outcomes[0], blocks }],
+  }
+}
+
+// Returns what's seen at the center of a block, in the policy's own map and in its panel.
+fn seen_on_block(results: Study, number: Size) -> List<Text> {
+  (x, y) = results.sites[number].area.center()
+  own = between(life_figure(results, results.outcomes[0]).xml(), "<circle", "<circle")[0]
+  shown = between(comparison_figure(results).xml(), "<circle", "<circle")[1]
+  [painter.seen_at(own, 3.6 * x, 3.6 * y), painter.seen_at(shown, 1.9 * x, 1.9 * y)]
+}
+
+test "a retired block can be seen under its die's label" {
+  middle = 4 * (7 * 16 + 7)
+  expect seen_on_block(four_dies(20, 256, [middle]), middle) == ["#ff3b30", "#ff3b30"]
+}
+
+test "a retired block can be seen at the edge of its die, though it's smaller than a pixel" {
+  expect seen_on_block(four_dies(6, 256, [0]), 0) == ["#ff3b30", "#ff3b30"]
 }
