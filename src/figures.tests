@@ -205,12 +205,27 @@ fn four_dies(side: Int, blocks_per_die: Int, retired: [Int]) -> Study {
   }
 }
 
-// Returns what's seen at the center of a block, in the policy's own map and in its panel.
-fn seen_on_block(results: Study, number: Size) -> List<Text> {
-  (x, y) = results.sites[number].area.center()
+data Drawing { svg: Text, pixels_per_millimeter: F64 }
+
+// Returns the policy's own map, and its panel in the comparison.
+fn drawn_maps(results: Study) -> List<Drawing> {
   own = between(life_figure(results, results.outcomes[0]).xml(), "<circle", "<circle")[0]
   shown = between(comparison_figure(results).xml(), "<circle", "<circle")[1]
-  [painter.seen_at(own, 3.6 * x, 3.6 * y), painter.seen_at(shown, 1.9 * x, 1.9 * y)]
+  [
+    Drawing { svg: own, pixels_per_millimeter: 3.6 },
+    Drawing { svg: shown, pixels_per_millimeter: 1.9 },
+  ]
+}
+
+// Returns what's seen at a point of a block, given as a share of its width and of its height.
+fn Drawing.seen_on(self, site: Site, across: F64, down: F64) -> Text {
+  (x, y) = (site.area.left + across * site.area.width, site.area.top + down * site.area.height)
+  painter.seen_at(@svg, @pixels_per_millimeter * x, @pixels_per_millimeter * y)
+}
+
+// Returns what's seen at the center of a block, in both of its maps.
+fn seen_on_block(results: Study, number: Size) -> List<Text> {
+  drawn_maps(results).map(map => map.seen_on(results.sites[number], 0.5, 0.5))
 }
 
 test "a retired block can be seen under its die's label" {
@@ -220,4 +235,22 @@ test "a retired block can be seen under its die's label" {
 
 test "a retired block can be seen at the edge of its die, though it's smaller than a pixel" {
   expect seen_on_block(four_dies(6, 256, [0]), 0) == ["#ff3b30", "#ff3b30"]
+}
+
+type Side = Int where 1 <= it <= 60
+type BlockCount = Int where 1 <= it <= 300
+type Picks = List<u16> where 1 <= it.size <= 10
+
+test "every retired block can be seen, whatever its size and place" (
+  side: Side,
+  blocks_per_die: BlockCount,
+  picks: Picks,
+) {
+  retired = picks.map(pick => Int(pick) % (4 * blocks_per_die))
+  results = four_dies(side, blocks_per_die, retired)
+  for map in drawn_maps(results) {
+    for number in retired {
+      expect [0.5, 0.1, 0.9].any(at => map.seen_on(results.sites[number], at, at) == "#ff3b30")
+    }
+  }
 }
