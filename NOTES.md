@@ -25,5 +25,6 @@
 - Under `static` and `aware`, a block that was just collected takes over the data of the least worn closed block (of those, the one with the most valid pages), if that has any and their wear differs by more than the gap. It's then closed, full or not, and the other is erased.
 - A loss is dated by the number of host writes that were finished before it. One write can lose several blocks, so a replay that stops at the tenth loss may have retired more.
 - The numbers of data blocks and of hot pages are rounded down. A drive with no data block or fewer than three spare ones is refused, and so are writes for hot or cold pages when there are none.
+- A retired block that's under 16 pixels wide or high also gets a red mark of 3 pixels, over any label or outline. When there are many, the marks shrink to cover about 1% of the wafer.
 - A map replaces a file of the same name. Other files in the folder are left alone, including maps of policies that this run didn't compare.
 - Lengths and the percentages of blocks, pages and writes have up to two decimal places. So that the arithmetic is exact, a length is at most 10,000 mm, an endurance at most a billion, and a wafer has at most 4,294,967,295 pages.

@@ -128,6 +128,7 @@ fn life_shading(results: Study, outcome: Outcome) -> Shading {
       retired = dies[die].count(block => block.is_retired())
       "Die {die + 1}: {life} of its life left, {retired} of {dies[die].size} blocks retired"
     }),
+    marked: outcome.blocks.filter(block => block.is_retired()).map(block => block.number),
   }
 }
 

@@ -254,3 +254,20 @@ test "every retired block can be seen, whatever its size and place" (
     }
   }
 }
+
+// Returns the width of each mark in a map.
+fn Drawing.mark_sizes(self) -> List<F64> {
+  marks = between(@svg, `<g pointer-events="none">`, "</g>")[0]
+  between(marks, " width=\"", "\"").map(width => width.to_float() else panic("it's a number"))
+}
+
+test "only a retired block gets a mark, and only if it's small enough to be hidden" {
+  // The blocks are 18 pixels each way in their own map, and 9.5 in the comparison.
+  expect drawn_maps(four_dies(20, 16, [5, 40])).map(map => map.mark_sizes()) == [[], [3.0, 3.0]]
+}
+
+test "many marks shrink, so that they don't turn the map red" {
+  maps = drawn_maps(four_dies(20, 400, List.filled_by(1600, number => Int(number))))
+  expect maps[0].mark_sizes() == List.filled(1600, 1.8)
+  expect maps[1].mark_sizes() == List.filled(1600, 0.95)
+}

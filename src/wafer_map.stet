@@ -4,8 +4,13 @@ import markup
 import ./process { Site }
 import ./wafer { Rectangle, Wafer }
 
-// What to show. The lists are by block number or by die.
-pub data Shading { fills: List<Color>, die_labels: List<Text>, die_tooltips: List<Text> }
+// What to show.
+pub data Shading {
+  fills: List<Color>,  // by block number
+  die_labels: List<Text>,
+  die_tooltips: List<Text>,
+  marked: List<Size> = [],  // the blocks that have to be seen, however small they are
+}
 
 // Draws the wafer `diameter` pixels wide, around the origin.
 pub fn draw(layout: Wafer, sites: [Site], shading: Shading, diameter: F64) -> Html {
@@ -27,7 +32,27 @@ pub fn draw(layout: Wafer, sites: [Site], shading: Shading, diameter: F64) -> Ht
     {blocks}</g>
     <g fill="none" stroke="#dde1e7" stroke-width="{rounded(street)}" pointer-events="all">
     {dies}</g>
+    <g pointer-events="none">
+    {marks(sites, shading, scale, diameter)}</g>
     """
+}
+
+// A label or an outline can't cover a block that's this many pixels each way.
+const always_seen = 16.0
+
+// Returns a square to draw over everything else, for each marked block that could be hidden. When
+// there are many they shrink, so that they never cover more than about 1% of the wafer.
+fn marks(sites: [Site], shading: Shading, scale: F64, diameter: F64) -> List<Html> {
+  small = shading.marked.filter(number => {
+    scale * min(sites[number].area.width, sites[number].area.height) < always_seen
+  })
+
+  small.map(number => {
+    side = min(3.0, 0.1 * diameter / F64(small.size).sqrt())
+    (x, y) = scaled(sites[number].area, scale).center()
+    square = Rectangle { left: x - side / 2.0, top: y - side / 2.0, width: side, height: side }
+    block(square, shading.fills[number])
+  })
 }
 
 fn scaled(area: Rectangle, scale: F64) -> Rectangle {

@@ -11,10 +11,11 @@ pages=${PAGES_PER_BLOCK:-4}
 tr -d , < table | grep -q "^621 dies $((621 * blocks)) blocks"
 [ "$(grep -c 'tenth loss$' table)" = 4 ]
 
-# The map has as many red blocks as the table says were retired, and one red square in its legend.
+# For each block that the table says was retired, the map has a red block and a red mark over it.
+# It has one more red square in its legend.
 for policy in greedy dynamic static aware; do
   retired=$(awk -v policy="$policy" '$1 == policy { print $5 }' table)
-  [ "$(grep -c 'fill="#ff3b30"' "maps/$policy.svg")" = $((retired + 1)) ]
+  [ "$(grep -c 'fill="#ff3b30"' "maps/$policy.svg")" = $((2 * retired + 1)) ]
 done
 
 "$PROGRAM" --out maps --wafer 10000 --die-width 1000 --die-height 1000 --endurance 1000000000 \
