@@ -137,6 +137,12 @@ pub fn Drive.write(edit self, page_number: Size) -> Bool {
   claim never panics except [plus_one]
   claim @writes == old @writes + Int(result)
 
+  // A write is only refused when no block is open for it, and none is free but the collector's.
+  claim result or (old @open_for_host is none and @free_count < 2)
+
+  // A write that's counted has reached the flash.
+  claim if result { Flash.write(page: @flash.pages.id_at(page_number)) called }
+
   block = @open_for_host.take() else (@open_host_block() else return false)
   @open_for_host = @store(@flash.pages.id_at(page_number), block)
   @writes = plus_one(@writes)
@@ -149,6 +155,7 @@ pub fn plus_one(count: Size) -> Size { count + 1 }
 fn Drive.open_host_block(edit self) -> Id<Block>? {
   claim never panics except [plus_one]
   claim if result is some(block) { @is_in_hand(block) and @is_blank(block) }
+  claim if result is none { @free_count < 2 }
 
   while @free_count <= @reserve() and @next_victim() is some(victim) { @collect(victim) }
 
