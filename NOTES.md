@@ -15,16 +15,18 @@
 
 ## Other rules
 - Only whole dies are made. The grid is centered on a die or between two, along each axis, whichever fits the most.
+- A block's limit is rounded toward the nominal one, so a very low endurance shows little variation. A die's mean limit is rounded down.
 - The default minimum limit, half the nominal one, is rounded up. The default maximum, twice the nominal one, stops at a billion.
 - Blocks are numbered across the dies: the first block of every die, then the second, and so on. The lowest number breaks any tie that's left.
 - The drive starts unworn and full. The logical pages fill the lowest blocks, hot pages first, and that costs no writes or erases.
 - The host's writes and the pages that garbage collection moves go to separate open blocks. Each opens the least worn free block.
 - When the host needs a block, the drive collects garbage until more than its reserve is free, or nothing more can be collected. The reserve is a quarter of the live spare blocks, and at least two.
-- It collects the closed block with the fewest valid pages, and of those the least worn, if that block has a stale page and its valid pages fit elsewhere.
+- It collects the closed block with the fewest valid pages, and of those the least worn, if that block isn't full of valid pages and they fit elsewhere.
 - The drive is worn out when the host needs a block and garbage collection can't leave two free. Its pages can still be read. Several losses in a row can cause that while spare blocks remain.
 - Under `static` and `aware`, a block that was just collected takes over the data of the least worn closed block (of those, the one with the most valid pages), if that has any and their wear differs by more than the gap. It's then closed, full or not, and the other is erased.
 - A loss is dated by the number of host writes that were finished before it. One write can lose several blocks, so a replay that stops at the tenth loss may have retired more.
 - The numbers of data blocks and of hot pages are rounded down. A drive with no data block or fewer than three spare ones is refused, and so are writes for hot or cold pages when there are none.
 - A retired block that's under 16 pixels wide or high also gets a red mark of 3 pixels, over any label or outline. When there are many, the marks shrink to cover about 1% of the wafer.
+- The table is printed before the maps are saved. If it can't be, as into a closed pipe, no map is saved.
 - A map replaces a file of the same name. Other files in the folder are left alone, including maps of policies that this run didn't compare.
 - Lengths and the percentages of blocks, pages and writes have up to two decimal places. So that the arithmetic is exact, a length is at most 10,000 mm, an endurance at most a billion, and a wafer has at most 4,294,967,295 pages.
