@@ -1,6 +1,8 @@
 # Notes
 
 ## Open questions
+- **Should `static` and `aware` move data that isn't cold?** SPEC.md doesn't define the policies. These two move the least worn block's data onto a worn block, however much of it has gone stale. When writes are spread evenly, that wears the weak blocks faster. With `--hot-writes 20 --variation 80 --pages-per-block 64`, `aware` loses its first block after 16.4 million writes, and `greedy` after 18.8 million. Moving only full blocks helps on such a workload, but halves what both achieve on the default one. A policy that tracks the age of data might do well on both.
+- **Should a drive keep more blocks free, so as to outlast a run of losses?** It can wear out with spare blocks left, and then the table may have no tenth loss. With `--spare 0.5`, `aware` wears out after losing 9 of its 11. A larger reserve should put that off, at the cost of more write amplification.
 - **Is the wafer one drive, or is each die its own?** SPEC.md has one write stream, and one first and tenth loss for each policy. So all the blocks of all the dies are one drive.
 - **At what moment is remaining life drawn?** SPEC.md doesn't say. Each policy is drawn when it loses its tenth block, which shows the life that it left unused. A stream of a fixed length draws them all at the same write.
 
