@@ -24,8 +24,8 @@ pub fn all(results: Study) -> List<Figure> {
 
 // The table, then the legends, and then the maps, three to a row.
 fn comparison_figure(results: Study) -> Html {
-  weakest =
-    "the weakest block survives {report.limit_range(results).0.with_noun("erase", "erases")}"
+  lowest_limit = report.limit_range(results).0
+  weakest = "the weakest block is retired after {lowest_limit.with_noun("erase", "erases")}"
   var panels: List<Html> = [panel(results, "Erase limits", weakest, limits_shading(results))]
   for outcome in results.outcomes {
     title = "{outcome.policy.name}: {outcome.policy.summary}"

@@ -137,7 +137,7 @@ test "each policy's map, and its panel in the comparison, show that policy's res
 test "the comparison's first panel is the map of limits" {
   comparison = svg_of(four_policies(), "comparison.svg")
   expect read_map(comparison) == read_map(svg_named("limits.svg"))
-  expect comparison.contains(">the weakest block survives 100 erases<")
+  expect comparison.contains(">the weakest block is retired after 100 erases<")
 }
 
 test "the comparison's panels are side by side, below the table and inside the picture" {
