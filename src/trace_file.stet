@@ -1,0 +1,41 @@
+// Reads the lines of a trace, each of which is `op,offset,length`.
+import ./span { ByteCount, PageSize, Span }
+
+pub table Flaw | message: Str {
+  fields       | "expected op,offset,length"
+  op           | "the op has to be W, Write, R or Read"
+  offset       | "the offset has to be plain digits, from 0 to 10^15"
+  length       | "the length has to be plain digits, from 0 to 10^15"
+}
+
+pub data MalformedLine { number: Int, flaw: Flaw }
+
+const byte_order_mark = "\u{feff}"
+
+// Returns the pages that each write touches, in the order of the lines.
+pub fn writes_in(contents: [u8], page_size: PageSize) -> List<Span> {
+  var writes = List<Span>()
+  for at, line in (contents.strip_prefix(byte_order_mark) else contents).lines() {
+    touched = parse_line(line, page_size) catch flaw { fail MalformedLine { number: at + 1, flaw } }
+    if touched is some(pages) { writes.push(pages) }
+  }
+
+  writes
+}
+
+// Returns none if the line writes nothing.
+fn parse_line(line: [u8], page_size: PageSize) -> Span? {
+  if line.trim().is_empty() or line.trim_chars(" ").starts_with("#") { return none }
+
+  fields = line.split(',').map(field => field.trim_chars(" "))
+  [op, offset_digits, length_digits] = fields else fail Flaw.fields
+  is_write = op.equals_no_case_ascii("w") or op.equals_no_case_ascii("write")
+  is_read = op.equals_no_case_ascii("r") or op.equals_no_case_ascii("read")
+  if not is_write and not is_read { fail Flaw.op }
+
+  offset = parse_byte_count(offset_digits) else fail Flaw.offset
+  length = parse_byte_count(length_digits) else fail Flaw.length
+  if is_write { span.touched_by(offset, length, page_size) } else { none }
+}
+
+fn parse_byte_count(digits: [u8]) -> ByteCount? { ByteCount.of(try digits.parse_digits(10)) }
