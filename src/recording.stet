@@ -1,0 +1,38 @@
+// A trace that's ready to replay, and a player that gives its page writes one at a time.
+import ./packing
+import ./span { Span }
+
+// One pass of a trace. It writes each of the logical pages below `page_count`, and no other.
+pub type Recording { pub readonly writes: List<Span>, pub readonly page_count: Size }
+
+// Takes the pages of the trace that each write touches. Returns none if there are no writes.
+pub fn Recording.of(writes: [Span]) -> Recording? {
+  if writes.is_empty() { return none }
+  packed = packing.pack(writes)
+  Recording { writes: packed.writes, page_count: packed.page_count }
+}
+
+// Returns the host writes of one pass. Only ask once the recording is known to fit a drive, since
+// the sum of longer writes could overflow.
+pub fn Recording.pass_length(self) -> Int { @writes.sum(pages => pages.size()) }
+
+pub type Player {
+  pub readonly recording: Recording,
+  at: Size = 0,    // the write that's being played
+  done: Size = 0,  // how many of its pages have been played
+}
+
+pub fn Recording.player(self) -> Player { Player { recording: self } }
+
+// Returns the next logical page to write. After the last, it begins again.
+pub fn Player.next_page(edit self) -> Size {
+  pages = @recording.writes[@at]
+  page = pages.first + @done
+  @done += 1
+  if @done == pages.size() {
+    @done = 0
+    @at = if @at + 1 == @recording.writes.size { 0 } else { @at + 1 }
+  }
+
+  page
+}
