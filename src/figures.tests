@@ -5,7 +5,7 @@ import ./policy { Policy }
 import ./process { Site }
 import ./replay { Trial }
 import ./wafer { Hundredths, Wafer }
-import ./workload { Workload }
+import ./workload { Mix }
 
 // Two dies side by side, with two blocks each. A millimeter is 8 pixels in a map of its own.
 fn two_dies() -> Study {
@@ -32,7 +32,7 @@ fn two_dies() -> Study {
     ending: :worn_out,
   }
 
-  trial = Trial { geometry, workload: Workload(1, 0, 0, 1), length: none }
+  trial = Trial { geometry, workload: :mixed(Mix(1, 0, 0, 1)), length: none }
   Study { layout, sites, trial, outcomes: [outcome] }
 }
 

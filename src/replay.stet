@@ -7,7 +7,7 @@ import ./workload { Workload }
 
 // All that the policies have in common. With no `length`, the stream goes on until the tenth loss.
 pub data Trial { geometry: Geometry, workload: Workload, length: Size? }
-  where workload.page_count() == geometry.data_blocks * geometry.pages_per_block
+  where workload.fits(geometry.data_blocks * geometry.pages_per_block)
 
 pub table Ending | text: Str {
   tenth_loss     | "tenth loss"
@@ -83,7 +83,7 @@ fn outcome_of(device: Drive, chosen: Policy, ending: Ending) -> Outcome {
 }
 
 fn Trial.write_stream(self, edit device: Drive) -> Ending {
-  proved require device.flash.pages.size() == @workload.page_count()
+  proved require @workload.fits(device.flash.pages.size())
   proved require device.writes == 0, device.losses.is_empty()
   claim never panics except [drive.plus_one]
   claim device.flash.limits == old device.flash.limits

@@ -1,7 +1,9 @@
 import ./endurance { EraseLimit }
 import ./model { Model, ModelBlock }
 import ./policy { WearGap }
-import ./workload { Percent }
+import ./recording { Recording }
+import ./span { Span }
+import ./workload { Mix, Percent }
 
 type SmallLimit = Int where 1 <= it <= 9
 type PageCount = Int where 1 <= it <= 4
@@ -26,12 +28,19 @@ fn Sample.trial(self) -> Trial {
       pages_per_block: @pages_per_block,
       data_blocks: @data_blocks,
     },
-    workload: Workload(u32(@data_blocks * @pages_per_block), 50, @hot_writes, @seed),
+    workload: :mixed(Mix(u32(@data_blocks * @pages_per_block), 50, @hot_writes, @seed)),
     length: @length.map(length => Size(length)),
   }
 }
 
 fn expect_same_as_model(trial: Trial, leveling: Leveling) {
+  // The stream is made here without knowing the policy, so each policy has to get the same one.
+  var stream = trial.workload.stream()
+  expect_same_as_model_given(trial, leveling, _ => stream.next_page())
+}
+
+// `page_after` gives the model its next page, after so many writes.
+fn expect_same_as_model_given(trial: Trial, leveling: Leveling, page_after: fn(Int) -> Int) {
   var plain = Model {
     policy: leveling.policy.name,
     nominal: leveling.nominal,
@@ -43,11 +52,9 @@ fn expect_same_as_model(trial: Trial, leveling: Leveling) {
 
   plain.fill()
 
-  // The stream is made here without knowing the policy, so each policy has to get the same one.
-  var stream = trial.workload.stream()
   var ending: Ending = if trial.length is none { :tenth_loss } else { :end_of_stream }
   while if trial.length is some(length) { plain.writes < length } else { plain.losses.size < 10 } {
-    if not plain.write(stream.next_page()) {
+    if not plain.write(page_after(plain.writes)) {
       ending = :worn_out
       break
     }
@@ -65,11 +72,34 @@ test "a replay agrees with a plain model" (sample: Sample, chosen: Policy) {
   expect_same_as_model(sample.trial(), Leveling { policy: chosen, nominal: 5, gap: sample.gap })
 }
 
+type Writes = List<(u8, PageCount)> where it.size > 0
+
+test "a replay of a trace agrees with a plain model" (
+  sample: Sample,
+  drawn: Writes,
+  chosen: Policy,
+) {
+  // The writes are in two distant regions, which together are no larger than the drive.
+  half = sample.data_blocks * sample.pages_per_block / 2
+  writes = drawn.map(((place, length)) => {
+    (region, first) = (1000 * (1 + Int(place) % 2), Int(place) / 2 % half)
+    Span { first: region + first, end: region + min(first + length, half) }
+  })
+
+  pages = writes.flat_map(write => List.filled_by(write.size(), at => Int(write.first + at)))
+  by_address = Set.of(pages).keys().sorted()
+  trial = Trial { ..sample.trial(), workload: :recorded(try Recording.of(writes)) }
+  leveling = Leveling { policy: chosen, nominal: 5, gap: sample.gap }
+  expect_same_as_model_given(trial, leveling, count => {
+    by_address.find(pages[count % pages.size]) else panic("it's written")
+  })
+}
+
 fn larger_trial(length: Size?) -> Trial {
   limits: List<EraseLimit> = List.filled_by(48, number => 15 + number * 7 % 20)
   Trial {
     geometry: Geometry { limits, pages_per_block: 4, data_blocks: 24 },
-    workload: Workload(96, 20, 90, 1),
+    workload: :mixed(Mix(96, 20, 90, 1)),
     length,
   }
 }
@@ -92,7 +122,7 @@ test "a stream of a fixed length goes on past the tenth loss, until the drive is
 test "static leveling beats dynamic even when blocks last only a few erases" {
   trial = Trial {
     geometry: Geometry { limits: List.filled(500, 8), pages_per_block: 16, data_blocks: 400 },
-    workload: Workload(6400, 20, 99.9, 1),
+    workload: :mixed(Mix(6400, 20, 99.9, 1)),
     length: none,
   }
 

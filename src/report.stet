@@ -60,10 +60,16 @@ pub fn describe_wafer(results: Study) -> Text {
 }
 
 pub fn describe_workload(results: Study) -> Text {
-  load = results.trial.workload
-  pages = load.page_count().with_noun("logical page", "logical pages")
-  share = load.hot_writes.text().without_trailing_zeros()
-  "{pages}, with {share}% of the writes going to {load.hot_pages.with_commas()} of them"
+  geometry = results.trial.geometry
+  pages = (geometry.data_blocks * geometry.pages_per_block).with_noun("logical page")
+  (writes, targets) = match results.trial.workload {
+    :mixed(mix) =>
+      ("{mix.hot_writes.text().without_trailing_zeros()}% of the writes", mix.hot_pages)
+    :recorded(recorded) =>
+      ("a trace of {recorded.pass_length().with_noun("page write")}", recorded.page_count)
+  }
+
+  "{pages}, with {writes} going to {targets.with_commas()} of them"
 }
 
 pub fn text(results: Study) -> Text {

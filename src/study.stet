@@ -7,7 +7,7 @@ import ./policy { Leveling, Policy, WearGap }
 import ./process { Site }
 import ./replay { Outcome, Trial }
 import ./wafer { Wafer }
-import ./workload { Percent, Workload }
+import ./workload { Mix, Percent }
 
 pub data Request {
   layout: Wafer,
@@ -47,10 +47,10 @@ pub fn Request.run(self) -> Study {
     result.trial.length == @length
       and result.trial.geometry.pages_per_block == @pages_per_block
       and result.trial.geometry.data_blocks == result.sites.size * (10_000 - @spare.units) / 10_000
-      and result.trial.workload.hot_pages
-        == result.trial.workload.page_count() * @hot_pages.units / 10_000
-      and result.trial.workload.hot_writes == @hot_writes
-      and result.trial.workload.seed == @workload_seed
+      and result.trial.workload is :mixed(drawn)
+      and drawn.hot_pages == drawn.page_count() * @hot_pages.units / 10_000
+      and drawn.hot_writes == @hot_writes
+      and drawn.seed == @workload_seed
   }
 
   // Every policy is replayed on that one trial, and nothing else goes into its outcome.
@@ -70,7 +70,7 @@ pub fn Request.run(self) -> Study {
 
   data_blocks = @data_blocks()
   page_count = u32(data_blocks * @pages_per_block)
-  writes = Workload(page_count, @hot_pages, @hot_writes, @workload_seed) catch e {
+  mix = Mix(page_count, @hot_pages, @hot_writes, @workload_seed) catch e {
     fail match e {
       :no_hot_pages => Problem.no_hot_pages
       :no_cold_pages => Problem.no_cold_pages
@@ -80,7 +80,7 @@ pub fn Request.run(self) -> Study {
   sites = process.fabricate(@layout, @rating, @wafer_seed)
   limits = sites.map(site => site.limit)
   geometry = Geometry { limits, pages_per_block: @pages_per_block, data_blocks }
-  trial = Trial { geometry, workload: writes, length: @length }
+  trial = Trial { geometry, workload: :mixed(mix), length: @length }
   levelings =
     @policies.map(chosen => Leveling { policy: chosen, nominal: @rating.nominal, gap: @gap })
   outcomes = cores.map(levelings, leveling => trial.run(leveling))

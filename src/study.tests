@@ -34,7 +34,7 @@ test "each policy is replayed on the drive and the workload that were asked for"
   limits = results.sites.map(site => site.limit)
   trial = Trial {
     geometry: Geometry { limits, pages_per_block: 4, data_blocks: 25 },
-    workload: Workload { hot_pages: 21, cold_pages: 79, hot_writes: 95, seed: 11 },
+    workload: :mixed(Mix { hot_pages: 21, cold_pages: 79, hot_writes: 95, seed: 11 }),
     length,
   }
 
