@@ -32,7 +32,7 @@ fn comparison_figure(results: Study) -> Html {
     panels.push(panel(results, title, state(outcome), life_shading(results, outcome)))
   }
 
-  rows = report.rows(results.outcomes)
+  rows = report.rows(results.outcomes, results.trial.workload)
   legends: Html = "{moved(0, 0, limits_legend(results))}{moved(400, 0, life_legend())}"
   legends_top = 130 + row_height * rows.size
   top = legends_top + 80
@@ -57,13 +57,14 @@ fn panel(results: Study, title: Str, subtitle: Str, shading: Shading) -> Html {
 
 const row_height = 26
 
-// The first row is the heading. The first column is aligned left, and the others right.
+// The first row is the heading. The first column is aligned left, and the others right, evenly
+// spaced up to the end of the rule.
 fn table_of(rows: [List<Text>]) -> Html {
   var parts = List<Html>()
   for at, row in rows {
     bottom = row_height * (at + 1)
     for column, cell in row {
-      x = if column == 0 { 0 } else { 95 + 155 * column }
+      x = if column == 0 { 0 } else { 95 + 1085 * column / (row.size - 1) }
       anchor: Literal = if column == 0 { "start" } else { "end" }
       weight: Literal = if at == 0 { "bold" } else { "normal" }
       parts.push("""

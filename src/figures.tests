@@ -3,7 +3,9 @@ import ./endurance { Endurance }
 import ./painter
 import ./policy { Policy }
 import ./process { Site }
+import ./recording { Recording }
 import ./replay { Trial }
+import ./span { Span }
 import ./wafer { Hundredths, Wafer }
 import ./workload { Mix }
 
@@ -177,6 +179,22 @@ test "the comparison's table has each cell under its heading, and the columns in
   places = between(table_svg, "<text ", " text-anchor")
   columns = [0, 250, 405, 560, 715, 870, 1025, 1180]
   expect places == List.filled_by(5 * 8, at => "x=\"{columns[at % 8]}\" y=\"{18 + 26 * (at / 8)}\"")
+}
+
+test "with a trace, the comparison describes it, and fits its passes into the table" {
+  recorded = try Recording.of(List.filled(1500, Span { first: 9, end: 10 }))
+  trial = Trial { ..two_dies().trial, workload: :recorded(recorded) }
+  svg = svg_of(Study { ..two_dies(), trial }, "comparison.svg")
+  expect svg.contains(" · 1 logical page, with a trace of 1,500 page writes going to 1 of them<")
+
+  table_svg = between(svg, `<g font-size="14">`, "</g>")[0]
+  expect between(table_svg, `"bold">`, "<")[3..6] == ["writes", "passes", "retired"]
+  expect between(table_svg, `"normal">`, "<")
+    == ["static", "1,234", "-", "2,000", "1.33", "1", "36.5%", "1.25", "worn out"]
+
+  columns = [0, 230, 366, 501, 637, 773, 908, 1044, 1180]
+  expect between(table_svg, "<text ", " text-anchor")
+    == List.filled_by(2 * 9, at => "x=\"{columns[at % 9]}\" y=\"{18 + 26 * (at / 9)}\"")
 }
 
 // Four square dies in the middle of a 200 mm wafer, whose blocks are unworn unless they're retired.

@@ -3,6 +3,7 @@ import unicode
 import ./flash { Block }
 import ./replay { Outcome }
 import ./study { Study }
+import ./workload { Hundredths, Workload }
 
 // Returns the share of these blocks' erases that they have yet to use, from 0 to 1.
 pub fn life_left(blocks: [Block]) -> F64 {
@@ -22,25 +23,34 @@ fn amplification(outcome: Outcome) -> Text {
   (F64(outcome.writes + outcome.moves) / F64(outcome.writes)).to_fixed(2)
 }
 
-// Returns the table's heading, and then a row for each policy.
-pub fn rows(outcomes: [Outcome]) -> List<List<Text>> {
-  var all: List<List<Text>> = [
-    [
-      "policy", "first loss", "tenth loss", "writes", "retired", "life left", "write amp",
-      "stopped at",
-    ],
-  ]
+// How many times a trace was played, rounded down to two places.
+fn passes(writes: Size, pass_length: Int) -> Text {
+  Hundredths.units(100 * writes / pass_length).text().with_commas()
+}
+
+// Returns the table's heading, and then a row for each policy. Only a trace has passes.
+pub fn rows(outcomes: [Outcome], load: Workload) -> List<List<Text>> {
+  pass_length: Int? = if load is :recorded(recorded) { recorded.pass_length() } else { none }
+  var heading: List<Text> = ["policy", "first loss", "tenth loss", "writes"]
+  if pass_length is not none { heading.push("passes") }
+  heading.append(["retired", "life left", "write amp", "stopped at"])
+
+  var all: List<List<Text>> = [heading]
   for outcome in outcomes {
-    all.push([
+    var row: List<Text> = [
       outcome.policy.name,
       loss(outcome, 1),
       loss(outcome, 10),
       outcome.writes.with_commas(),
+    ]
+    if pass_length is some(length) { row.push(passes(outcome.writes, length)) }
+    row.append([
       outcome.losses.size.with_commas(),
       percent(life_left(outcome.blocks), 1),
       amplification(outcome),
       outcome.ending.text,
     ])
+    all.push(row)
   }
 
   all
@@ -73,15 +83,13 @@ pub fn describe_workload(results: Study) -> Text {
 }
 
 pub fn text(results: Study) -> Text {
-  lines = unicode.format_table(rows(results.outcomes), [
-    :left,
-    :right,
-    :right,
-    :right,
-    :right,
-    :right,
-    :right,
-    :left,
-  ])
+  cells = rows(results.outcomes, results.trial.workload)
+
+  // The first and the last column hold words, and the others numbers.
+  alignments = List.filled_by<unicode.Align>(cells[0].size - 1, column => {
+    if column == 0 { :left } else { :right }
+  })
+
+  lines = unicode.format_table(cells, alignments)
   "{describe_wafer(results)}\n{describe_workload(results)}\n\n{lines}"
 }
