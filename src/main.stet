@@ -3,10 +3,11 @@
 // Exits with 2 if the options are wrong, and with 3 if the results can't be written.
 import cli
 import io
+import system
 import ./figures
 import ./options { Options }
 import ./report
-import ./study { Study }
+import ./study { Problem, Study, TooManyPages }
 
 // The table comes first, so that a long run isn't wasted if the maps can't be saved.
 fn publish(results: Study, folder: Path) {
@@ -17,8 +18,13 @@ fn publish(results: Study, folder: Path) {
 
 fn main() -> u8 {
   given = cli.read<Options>("wearmap") catch e { return cli.report(e) }
-  results = given.request().run() catch problem {
-    return cli.report(cli.invalid("wearmap", problem.message))
+  results = given.request().run() catch e {
+    message: LogLine = match e {
+      Problem(problem) => problem.message
+      TooManyPages(pages) => system.unquoted_line(pages.message())
+    }
+
+    return cli.report(cli.invalid("wearmap", message))
   }
 
   publish(results, given.out.path()) catch e { return io.report(3, "wearmap: {e}") }

@@ -120,9 +120,7 @@ test "it prints the study's table, and saves each of its figures under its own n
     wafer_seed: 1,
     pages_per_block: 4,
     spare: 40,
-    hot_pages: 20,
-    hot_writes: 99.9,
-    workload_seed: 1,
+    demand: :mixed(hot_pages: 20, hot_writes: 99.9, seed: 1),
     length: none,
     policies: [:greedy, :dynamic, :static, :aware],
     gap: 5,

@@ -82,9 +82,7 @@ pub fn Options.request(self) -> Request {
     wafer_seed: @wafer_seed,
     pages_per_block: @pages_per_block,
     spare: @spare,
-    hot_pages: @hot_pages,
-    hot_writes: @hot_writes,
-    workload_seed: @workload_seed,
+    demand: :mixed(@hot_pages, @hot_writes, @workload_seed),
     length: @writes,
     policies: Set.of(if @policy.is_empty() { Policy.all[..] } else { @policy[..] }).keys(),
     gap: @wear_gap,

@@ -25,9 +25,7 @@ test "each option reaches its own place" {
     wafer_seed: 7,
     pages_per_block: 8,
     spare: 30,
-    hot_pages: 10,
-    hot_writes: 85.5,
-    workload_seed: 11,
+    demand: :mixed(hot_pages: 10, hot_writes: 85.5, seed: 11),
     length: 5000,
     policies: [:static, :greedy],
     gap: 6,
@@ -41,9 +39,7 @@ test "an option that's left out has its default" {
     wafer_seed: 1,
     pages_per_block: 16,
     spare: 20,
-    hot_pages: 20,
-    hot_writes: 99.9,
-    workload_seed: 1,
+    demand: :mixed(hot_pages: 20, hot_writes: 99.9, seed: 1),
     length: none,
     policies: [:greedy, :dynamic, :static, :aware],
     gap: 5,

@@ -5,9 +5,13 @@ import ./endurance { Endurance }
 import ./flash { Block, PagesPerBlock }
 import ./policy { Leveling, Policy, WearGap }
 import ./process { Site }
+import ./recording { Recording }
 import ./replay { Outcome, Trial }
 import ./wafer { Wafer }
-import ./workload { Mix, Percent }
+import ./workload { Mix, Percent, Workload }
+
+// What the host is to write, before the size of the drive is known.
+pub type Demand = mixed(hot_pages: Percent, hot_writes: Percent, seed: u64) | recorded(Recording)
 
 pub data Request {
   layout: Wafer,
@@ -15,9 +19,7 @@ pub data Request {
   wafer_seed: u64,
   pages_per_block: PagesPerBlock,
   spare: Percent,
-  hot_pages: Percent,
-  hot_writes: Percent,
-  workload_seed: u64,
+  demand: Demand,
   length: Size?,
   policies: List<Policy>,
   gap: WearGap,
@@ -35,6 +37,14 @@ pub table Problem | message: LogLine {
   no_cold_pages   | "there are cold writes but no cold page, so lower --hot-pages"
 }
 
+// A trace writes more distinct pages than the drive has logical ones.
+pub data TooManyPages { written: Size, logical: Size }
+
+pub fn TooManyPages.message(self) -> Text {
+  "the trace writes {@written.with_commas()} distinct pages, but the drive has only "
+    + @logical.with_noun("logical page")
+}
+
 pub fn Request.run(self) -> Study {
   claim if succeeds {
     result.layout == @layout
@@ -47,10 +57,7 @@ pub fn Request.run(self) -> Study {
     result.trial.length == @length
       and result.trial.geometry.pages_per_block == @pages_per_block
       and result.trial.geometry.data_blocks == result.sites.size * (10_000 - @spare.units) / 10_000
-      and result.trial.workload is :mixed(drawn)
-      and drawn.hot_pages == drawn.page_count() * @hot_pages.units / 10_000
-      and drawn.hot_writes == @hot_writes
-      and drawn.seed == @workload_seed
+      and @demand.is_met_by(result.trial.workload)
   }
 
   // Every policy is replayed on that one trial, and nothing else goes into its outcome.
@@ -69,22 +76,47 @@ pub fn Request.run(self) -> Study {
   }
 
   data_blocks = @data_blocks()
-  page_count = u32(data_blocks * @pages_per_block)
-  mix = Mix(page_count, @hot_pages, @hot_writes, @workload_seed) catch e {
-    fail match e {
-      :no_hot_pages => Problem.no_hot_pages
-      :no_cold_pages => Problem.no_cold_pages
-    }
-  }
-
+  writes = @demand.workload_for(u32(data_blocks * @pages_per_block))
   sites = process.fabricate(@layout, @rating, @wafer_seed)
   limits = sites.map(site => site.limit)
   geometry = Geometry { limits, pages_per_block: @pages_per_block, data_blocks }
-  trial = Trial { geometry, workload: :mixed(mix), length: @length }
+  trial = Trial { geometry, workload: writes, length: @length }
   levelings =
     @policies.map(chosen => Leveling { policy: chosen, nominal: @rating.nominal, gap: @gap })
   outcomes = cores.map(levelings, leveling => trial.run(leveling))
   Study { layout: @layout, sites, trial, outcomes }
+}
+
+spec fn Demand.is_met_by(self, load: Workload) -> Bool {
+  match self {
+    :mixed(hot_pages, hot_writes, seed) => load is :mixed(mix)
+      and mix.hot_pages == mix.page_count() * hot_pages.units / 10_000
+      and mix.hot_writes == hot_writes
+      and mix.seed == seed
+    :recorded(asked) => load is :recorded(recorded) and recorded == asked
+  }
+}
+
+fn Demand.workload_for(self, logical_pages: u32) -> Workload {
+  match self {
+    :mixed(hot_pages, hot_writes, seed) => {
+      mix = Mix(logical_pages, hot_pages, hot_writes, seed) catch e {
+        fail match e {
+          :no_hot_pages => Problem.no_hot_pages
+          :no_cold_pages => Problem.no_cold_pages
+        }
+      }
+
+      :mixed(mix)
+    }
+    :recorded(recorded) => {
+      if recorded.page_count > logical_pages {
+        fail TooManyPages { written: recorded.page_count, logical: logical_pages }
+      }
+
+      :recorded(recorded)
+    }
+  }
 }
 
 // Each block was simulated with the limit of its own site. That's within the bounds, and no lower

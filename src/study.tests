@@ -1,3 +1,5 @@
+import ./span { Span }
+
 // Four dies of 10 blocks. No two of its numbers are the same, so none can stand in for another.
 fn small() -> Request {
   Request {
@@ -6,9 +8,7 @@ fn small() -> Request {
     wafer_seed: 7,
     pages_per_block: 4,
     spare: 36,
-    hot_pages: 21,
-    hot_writes: 95,
-    workload_seed: 11,
+    demand: :mixed(hot_pages: 21, hot_writes: 95, seed: 11),
     length: none,
     policies: [:aware, :greedy, :static, :dynamic],
     gap: 12,
@@ -43,8 +43,24 @@ test "each policy is replayed on the drive and the workload that were asked for"
     == small().policies.map(chosen => trial.run(Leveling { policy: chosen, nominal: 40, gap: 12 }))
 }
 
+test "a trace may write every logical page, and no more" {
+  full = try Recording.of([Span { first: 500, end: 560 }, Span { first: 0, end: 40 }])
+  expect Request { ..small(), demand: :recorded(full) }.run().trial.workload == :recorded(full)
+
+  over = try Recording.of([Span { first: 500, end: 561 }, Span { first: 0, end: 40 }])
+  expect Request { ..small(), demand: :recorded(over), length: 0 }.run() fails TooManyPages {
+    written: 101,
+    logical: 100,
+  }
+}
+
 test "a drive needs one data block and three spare ones, and no more" {
-  request = Request { ..small(), hot_writes: 0, length: 50 }
+  request = Request {
+    ..small(),
+    demand: :mixed(hot_pages: 21, hot_writes: 0, seed: 11),
+    length: 50,
+  }
+
   expect Request { ..request, spare: 5 }.run() fails :too_few_spares
   expect Request { ..request, spare: 5.01 }.run().trial.geometry.data_blocks == 37
   expect Request { ..request, spare: 97.5 }.run().trial.geometry.data_blocks == 1
