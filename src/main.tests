@@ -88,6 +88,7 @@ table Mistake    | arguments: Str         | message: Str {
   high_minimum   | "--min-endurance 1001" | "--min-endurance is above --endurance"
   low_maximum    | "--max-endurance 999"  | "--max-endurance is below --endurance"
   no_endurance   | "--endurance 0"        | "--endurance"
+  lone_page_size | "--page-size 4096"     | "--page-size needs --trace"
   unknown_policy | "-p best"              | "greedy, dynamic, static, aware"
 }
 
@@ -150,5 +151,150 @@ test "if the maps can't be saved, it says so, and still prints the table" with s
     failed = run_command(small)
     expect failed.exit_code == 3 and failed.stderr.contains("maps")
     expect failed.stdout.contains("tenth loss")
+  })
+}
+
+fn run_with_trace(contents: Str, arguments: Str) -> CommandResult {
+  write_file("day.csv", contents)
+  run_command("--out maps --trace day.csv {arguments}")
+}
+
+test "a trace is replayed until --writes, which may stop within a line" with scenarios {
+  contents = """
+    # op,offset,length
+    W,8192,4096
+    R,0,1000000
+
+    W,4095,2
+    W,700000,0
+    W,8192,12288
+    W,1000000000000000,1
+
+    """
+  arguments = "--writes 20 -p greedy"
+  table_text = """
+    57 dies, 2,052 blocks, erase limits from 654 to 1,326
+    26,256 logical pages, with a trace of 7 page writes going to 6 of them
+
+    policy  first loss  tenth loss  writes  passes  retired  life left  write amp  stopped at
+    greedy           -           -      20    2.85        0     100.0%       1.00  end of stream
+
+    """
+  with_tool(() => {
+    expect run_with_trace(contents, arguments) == CommandResult { stdout: table_text }
+  })
+}
+
+test "each policy replays a trace until its tenth loss" with scenarios {
+  contents = """
+    W,5000000000000,163840
+    W,40960,4096
+    R,0,65536
+    W,4294963200,8192
+    W,0,4096
+    W,5000000163840,102400
+    W,40960,4096
+    W,8192,20480
+    W,0,4096
+    W,4294967296,512
+    W,16384,4096
+    W,5000000008192,4096
+    W,4294963200,4096
+    Write,900000,6000
+
+    """
+  arguments = "--wafer 75 --blocks-per-die 10 --pages-per-block 4 --endurance 12 --spare 40"
+  table_text = """
+    5 dies, 50 blocks, erase limits from 9 to 14
+    120 logical pages, with a trace of 83 page writes going to 77 of them
+
+    policy   first loss  tenth loss  writes  passes  retired  life left  write amp  stopped at
+    greedy          820       1,044   1,045   12.59       10      55.7%       1.00  tenth loss
+    dynamic       1,364       1,612   1,613   19.43       10      31.0%       1.00  tenth loss
+    static          900       1,020   1,021   12.30       11      15.5%       1.90  tenth loss
+    aware         1,116       1,140   1,141   13.74       10       9.4%       1.83  tenth loss
+
+    """
+  with_tool(() => {
+    expect run_with_trace(contents, arguments) == CommandResult { stdout: table_text }
+  })
+}
+
+test "a trace of one page write, with its own page size" with scenarios {
+  contents = "  # one page\r\n  \r\nRead,0,99999\r\n wRITE , 20480 , 12288 "
+  arguments = "--page-size 16384 --writes 1234 -p aware -p dynamic"
+  table_text = """
+    57 dies, 2,052 blocks, erase limits from 654 to 1,326
+    26,256 logical pages, with a trace of 1 page write going to 1 of them
+
+    policy   first loss  tenth loss  writes    passes  retired  life left  write amp  stopped at
+    aware             -           -   1,234  1,234.00        0     100.0%       1.00  end of stream
+    dynamic           -           -   1,234  1,234.00        0     100.0%       1.00  end of stream
+
+    """
+  with_tool(() => {
+    expect run_with_trace(contents, arguments) == CommandResult { stdout: table_text }
+  })
+}
+
+test "a trace can write every logical page, until the drive is worn out" with scenarios {
+  contents = "w,12288,4096\nw,0,16384\nw,4096,1\n"
+  arguments = "--wafer 40 --blocks-per-die 8 --pages-per-block 1 --spare 50 "
+    + "--endurance 3 --variation 0 --writes 1000"
+  table_text = """
+    1 die, 8 blocks, erase limits from 3 to 3
+    4 logical pages, with a trace of 6 page writes going to 4 of them
+
+    policy   first loss  tenth loss  writes  passes  retired  life left  write amp  stopped at
+    greedy           11           -      14    2.33        3      41.7%       1.00  worn out
+    dynamic          18           -      19    3.16        3      20.8%       1.00  worn out
+    static            8           -       9    1.50        3      37.5%       1.67  worn out
+    aware             8           -       9    1.50        3      37.5%       1.67  worn out
+
+    """
+  with_tool(() => {
+    expect run_with_trace(contents, arguments) == CommandResult { stdout: table_text }
+  })
+}
+
+table BadTrace   | contents: Str                         | arguments: Str           | message: Str {
+  too_many_pages | "W,0,1000000000000000\nW,4096,4096\n" | ""                       | "244,140,625,000 distinct pages, but the drive has only 26,256 logical"
+  late_mistake   | "# a trace\nW,0,4096\n\nR,4096,-1\nW,8192\n" | "--writes 1"      | "line 4 "
+  only_reads     | "R,0,4096\nW,4100,0\n"                | ""                       | "writes no page"
+  empty          | ""                                    | "--writes 0"             | "writes no page"
+  missing        | "W,0,4096\n"                          | "--trace night.csv"      | "night.csv"
+  hot_pages      | "W,0,4096\n"                          | "--hot-pages 20"         | "--hot-pages can't"
+  hot_writes     | "W,0,4096\n"                          | "--hot-writes 99.9"      | "--hot-writes can't"
+  seed           | "W,0,4096\n"                          | "--workload-seed 1"      | "--workload-seed can't"
+  no_page        | "W,0,4096\n"                          | "--page-size 0"          | "--page-size"
+  huge_page      | "W,0,4096\n"                          | "--page-size 1000000001" | "--page-size"
+  no_spares      | "W,0,4096\n"                          | "--spare 0.09"           | "at least 3 spare blocks"
+}
+
+test "a trace that can't be replayed is refused, with the reason" with scenarios {
+  bad = each(BadTrace.all)
+  with_tool(() => {
+    refused = run_with_trace(bad.contents, bad.arguments)
+    expect refused.exit_code == 2 and refused.stdout == ""
+    expect refused.stderr.contains(bad.message)
+    expect read_file("maps/comparison.svg") is none
+  })
+}
+
+test "with a trace, a drive needs no hot or cold pages" with scenarios {
+  one_page = "--wafer 40 --blocks-per-die 4 --pages-per-block 1 --spare 75 --writes 3"
+  with_tool(() => {
+    expect run_command("-o maps {one_page}").stderr.contains("no hot page")
+    expect run_with_trace("W,7,1000", "{one_page} --page-size 1000000000").stdout.lines()[1]
+      == "1 logical page, with a trace of 1 page write going to 1 of them"
+  })
+}
+
+test "the help describes a trace" with scenarios {
+  with_tool(() => {
+    help = run_command("--help").stdout
+    expect ["--trace FILE", "op,offset,length", "--page-size BYTES"].all(
+      part => help.contains(part)
+    )
   })
 }

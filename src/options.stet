@@ -3,6 +3,8 @@ import cli
 import ./endurance { Endurance, EraseLimit, Variation }
 import ./flash { PagesPerBlock }
 import ./policy { Policy, WearGap }
+import ./recording { Recording }
+import ./span { PageSize }
 import ./study { Request }
 import ./wafer { BlocksPerDie, Length, Millimeters, Wafer }
 import ./workload { Percent }
@@ -22,16 +24,24 @@ pub data Options {
   variation: Variation = 40,  // how far the process can move a limit from the nominal one
   wafer_seed: u64 = 1,  // chooses the pattern of variation
   spare: Percent = 20,  // the share of blocks beyond those that the logical pages fill
-  hot_pages: Percent = 20,  // the share of logical pages that are hot
-  hot_writes: Percent = 99.9,  // the share of writes that go to hot pages
-  workload_seed: u64 = 1,  // chooses the stream of writes
-  writes: Size?,  // the length of the stream (default: until the tenth loss)
+  hot_pages: Percent?,  // the share of logical pages that are hot (default: 20)
+  hot_writes: Percent?,  // the share of writes that go to hot pages (default: 99.9)
+  workload_seed: u64?,  // chooses the stream of writes (default: 1)
+  // recorded writes to replay over and over, in place of hot and cold pages. Each line is
+  // op,offset,length, as in W,8192,4096: W or Write, R or Read, and then two numbers of bytes
+  trace: cli.File?,
+  page_size: PageSize?,  // the size of a page of the trace (default: 4096)
+  writes: Size?,         // the length of the stream (default: until the tenth loss)
   policy: List<Policy>,  // a policy to compare (default: all)
   // the difference in wear at which cold data moves, as a share of --endurance
   wear_gap: WearGap = 5,
 }
   where (min_endurance else endurance) <= endurance, "--min-endurance is above --endurance",
-    (max_endurance else endurance) >= endurance, "--max-endurance is below --endurance"
+    (max_endurance else endurance) >= endurance, "--max-endurance is below --endurance",
+    trace is none or hot_pages is none, "--hot-pages can't be used with --trace",
+    trace is none or hot_writes is none, "--hot-writes can't be used with --trace",
+    trace is none or workload_seed is none, "--workload-seed can't be used with --trace",
+    trace is not none or page_size is none, "--page-size needs --trace"
 
 pub Options is cli.Cli {
   out as "-o --out FOLDER",
@@ -44,11 +54,16 @@ pub Options is cli.Cli {
   spare as "--spare PERCENT",
   hot_pages as "--hot-pages PERCENT",
   hot_writes as "--hot-writes PERCENT",
+  trace as "--trace FILE",
+  page_size as "--page-size BYTES",
   policy as "-p --policy",
   wear_gap as "--wear-gap PERCENT"
 }
 
-pub fn Options.request(self) -> Request {
+pub fn Options.trace_page_size(self) -> PageSize { @page_size else 4096 }
+
+// `recorded` is what was read from the trace, if one was named.
+pub fn Options.request(self, recorded: Recording?) -> Request {
   claim never panics
   claim result.rating.nominal == @endurance and result.length == @writes
 
@@ -82,7 +97,11 @@ pub fn Options.request(self) -> Request {
     wafer_seed: @wafer_seed,
     pages_per_block: @pages_per_block,
     spare: @spare,
-    demand: :mixed(@hot_pages, @hot_writes, @workload_seed),
+    demand: if recorded is some(writes) {
+      :recorded(writes)
+    } else {
+      :mixed(@hot_pages else 20, @hot_writes else 99.9, @workload_seed else 1)
+    },
     length: @writes,
     policies: Set.of(if @policy.is_empty() { Policy.all[..] } else { @policy[..] }).keys(),
     gap: @wear_gap,

@@ -2,7 +2,7 @@ import system { FakeEnv }
 
 fn request_for(arguments: Str) -> Request {
   words = "--out maps {arguments}".words().map(word => "{word}")
-  with Env = FakeEnv { arguments: words } { cli.given<Options>().request() }
+  with Env = FakeEnv { arguments: words } { cli.given<Options>().request(none) }
 }
 
 // No two options have the same value, so none can stand in for another.

@@ -1,7 +1,8 @@
 // Reads the lines of a trace, each of which is `op,offset,length`.
+import ./recording { Recording }
 import ./span { ByteCount, PageSize, Span }
 
-pub table Flaw | message: Str {
+pub table Flaw | message: LogLine {
   fields       | "expected op,offset,length"
   op           | "the op has to be W, Write, R or Read"
   offset       | "the offset has to be plain digits, from 0 to 10^15"
@@ -9,11 +10,16 @@ pub table Flaw | message: Str {
 }
 
 pub data MalformedLine { number: Int, flaw: Flaw }
+pub data NoWrites {}
+
+pub fn parse(contents: [u8], page_size: PageSize) -> Recording {
+  Recording.of(writes_in(contents, page_size)) else fail NoWrites {}
+}
 
 const byte_order_mark = "\u{feff}"
 
 // Returns the pages that each write touches, in the order of the lines.
-pub fn writes_in(contents: [u8], page_size: PageSize) -> List<Span> {
+fn writes_in(contents: [u8], page_size: PageSize) -> List<Span> {
   var writes = List<Span>()
   for at, line in (contents.strip_prefix(byte_order_mark) else contents).lines() {
     touched = parse_line(line, page_size) catch flaw { fail MalformedLine { number: at + 1, flaw } }
