@@ -92,6 +92,7 @@ fn Trial.write_stream(self, edit device: Drive) -> Ending {
 
   var stream = @workload.stream()
   loop {
+    invariant stream.page_count() <= device.flash.pages.size()
     invariant if @length is some(length) {
       device.writes <= length
     } else {

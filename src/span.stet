@@ -11,8 +11,18 @@ pub data Span { first: Size, end: Size } where first < end
 
 // Returns the pages that hold a write's bytes, or none if it has no bytes.
 pub fn touched_by(offset: ByteCount, length: ByteCount, page_size: PageSize) -> Span? {
+  claim never panics
+  claim (result is none) == (length == 0)
+  claim if result is some(pages) {
+    every page: Int {
+      pages.has(page) == (page * page_size < offset + length and offset < (page + 1) * page_size)
+    }
+  }
+
   if length == 0 { return none }
   Span { first: offset / page_size, end: (offset + length - 1) / page_size + 1 }
 }
+
+pub spec fn Span.has(self, page: Int) -> Bool { @first <= page < @end }
 
 pub fn Span.size(self) -> Size { @end - @first }

@@ -14,6 +14,14 @@ pub fn Workload.fits(self, logical_pages: Int) -> Bool {
 
 pub type Stream = sampled(Sampler) | played(Player)
 
+// Every page that it gives is below this.
+pub spec fn Stream.page_count(self) -> Int {
+  match self {
+    :sampled(sampler) => sampler.mix.page_count()
+    :played(player) => player.recording.page_count
+  }
+}
+
 pub fn Workload.stream(self) -> Stream {
   match self {
     :mixed(mix) => :sampled(mix.sampler())
@@ -23,6 +31,9 @@ pub fn Workload.stream(self) -> Stream {
 
 // Returns the number of the next logical page to write.
 pub fn Stream.next_page(edit self) -> Size {
+  claim never panics
+  claim result < @page_count() and @page_count() == old @page_count()
+
   match edit self {
     :sampled(sampler) => sampler.next_page()
     :played(player) => player.next_page()
