@@ -66,6 +66,7 @@ pub fn Options.trace_page_size(self) -> PageSize { @page_size else 4096 }
 pub fn Options.request(self, recorded: Recording?) -> Request {
   claim never panics
   claim result.rating.nominal == @endurance and result.length == @writes
+  claim if recorded is some(writes) { result.demand == :recorded(writes) }
 
   // Unless they're given, the bounds are half the endurance, rounded up, and twice the endurance.
   claim if @min_endurance is some(given) {

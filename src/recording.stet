@@ -16,9 +16,35 @@ pub fn Recording.of(writes: [Span]) -> Recording? {
   Recording { writes: packed.writes, page_count: packed.page_count }
 }
 
+// The logical page of each host write, in order.
+pub spec fn page_writes(writes: [Span]) -> [Int] {
+  claim result.size == writes.sum(pages => pages.size()) and result.size >= writes.size
+
+  last = writes.last() else return []
+  page_writes(writes[..writes.size - 1]) + range_list(last.first, last.end)
+}
+
+// The page that's due after `count` host writes, when one pass follows another.
+pub spec fn Recording.page_after(self, count: Int) -> Int {
+  page_writes(@writes)[count.floor_mod(page_writes(@writes).size)]
+}
+
+// The page writes of the first lines are the start of a pass.
+proof fn starts_the_pass(writes: [Span], count: Int) {
+  require 0 <= count <= writes.size
+  claim page_writes(writes[..count]).size <= page_writes(writes).size
+  claim every at, page in page_writes(writes[..count]) { page_writes(writes)[at] == page }
+
+  if count < writes.size { starts_the_pass(writes[..writes.size - 1], count) }
+}
+
 // Returns the host writes of one pass. Only ask once the recording is known to fit a drive, since
 // the sum of longer writes could overflow.
-pub fn Recording.pass_length(self) -> Int { @writes.sum(pages => pages.size()) }
+pub fn Recording.pass_length(self) -> Int {
+  claim result == page_writes(@writes).size
+
+  @writes.sum(pages => pages.size())
+}
 
 pub type Player {
   pub readonly recording: Recording,
@@ -28,13 +54,29 @@ pub type Player {
   claim @at < @recording.writes.size and @done < @recording.writes[@at].size()
   claim every method { @recording == old @recording }
 
-pub fn Recording.player(self) -> Player { Player { recording: self } }
+// It's where it should be after `count` host writes.
+pub spec fn Player.has_played(self, count: Int) -> Bool {
+  page_writes(@recording.writes[..@at]).size + @done
+    == count.floor_mod(page_writes(@recording.writes).size)
+}
+
+pub fn Recording.player(self) -> Player {
+  claim result.recording == self and result.has_played(0)
+
+  Player { recording: self }
+}
 
 // Returns the next logical page to write. After the last, it begins again.
 pub fn Player.next_page(edit self) -> Size {
   claim never panics
   claim result < @recording.page_count
+  claim every count: Int {
+    if (old self).has_played(count) {
+      result == @recording.page_after(count) and @has_played(count + 1)
+    }
+  }
 
+  proof starts_the_pass(@recording.writes, @at + 1)
   pages = @recording.writes[@at]
   page = pages.first + @done
   @done += 1

@@ -60,6 +60,7 @@ pub fn Trial.run(self, leveling: Leveling) -> Outcome {
   claim result.policy == leveling.policy and result.accounts_for(@geometry.limits)
   claim are_in_order(result.losses, result.writes)
   claim @stops_at(result.ending, result.losses, result.writes)
+  claim never uses Drive.write except [Trial.write_stream]
 
   var device = Drive(@geometry, leveling)
   ending = @write_stream(edit device)
@@ -90,9 +91,15 @@ fn Trial.write_stream(self, edit device: Drive) -> Ending {
   claim are_in_order(device.losses, device.writes)
     and @stops_at(result, device.losses, device.writes)
 
+  // The drive gets a trace's page writes in order, pass after pass, and counts each that it takes.
+  claim before Drive.write(target, page) {
+    if @workload is :recorded(recorded) { page == recorded.page_after(target.writes) }
+  }
+
   var stream = @workload.stream()
   loop {
     invariant stream.page_count() <= device.flash.pages.size()
+    invariant stream.follows(@workload, device.writes)
     invariant if @length is some(length) {
       device.writes <= length
     } else {

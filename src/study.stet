@@ -98,6 +98,8 @@ spec fn Demand.is_met_by(self, load: Workload) -> Bool {
 }
 
 fn Demand.workload_for(self, logical_pages: u32) -> Workload {
+  claim if self is :recorded(recorded) { fails == (recorded.page_count > logical_pages) }
+
   match self {
     :mixed(hot_pages, hot_writes, seed) => {
       mix = Mix(logical_pages, hot_pages, hot_writes, seed) catch e {

@@ -22,6 +22,13 @@ pub spec fn Stream.page_count(self) -> Int {
   }
 }
 
+// If the workload is a trace, the stream is playing it, and has given `count` pages.
+pub spec fn Stream.follows(self, load: Workload, count: Int) -> Bool {
+  if load is :recorded(recorded) {
+    self is :played(player) and player.recording == recorded and player.has_played(count)
+  }
+}
+
 pub fn Workload.stream(self) -> Stream {
   match self {
     :mixed(mix) => :sampled(mix.sampler())
