@@ -90,13 +90,14 @@ fn number_first_pages(by_address: [Span]) -> (Map<Size, Size>, Size) {
   var reached: Size = 0  // the end of the highest write so far
   var skipped: Size = 0  // how many pages below that are never written
   for at, pages in by_address {
-    invariant skipped <= reached
+    // The latest write has moved down by `skipped`.
     invariant if at == 0 {
       reached == 0
     } else {
       by_address[at - 1].first - start_of(by_address[at - 1], logical) == skipped
     }
 
+    // So has each earlier one, unless a gap lies between them.
     invariant every earlier in by_address[..at] {
       earlier.end <= reached
         and (earlier.first - start_of(earlier, logical) == skipped

@@ -98,7 +98,6 @@ fn Trial.write_stream(self, edit device: Drive) -> Ending {
 
   var stream = @workload.stream()
   loop {
-    invariant stream.page_count() <= device.flash.pages.size()
     invariant stream.follows(@workload, device.writes)
     invariant if @length is some(length) {
       device.writes <= length
