@@ -1,7 +1,7 @@
 # Notes
 
 ## Open questions
-None.
+- What should `--initial-erases N` do to a block whose limit is N or less? The ticket gives every block N erases, for any N below `--endurance`, but a weak block's limit is lower than that, and rules 1, 2 and 5 have to hold. For now the bench retires such a block at its limit, and it's a loss at 0 writes. So with ten of them, a replay without `--writes` stops at once. N is refused only if the blocks that are left can't hold the logical pages. The owner may prefer to refuse any N that retires a block, or to count only the replay's own losses.
 
 ## Rules that must always hold
 1. A block is retired exactly when its erase count reaches its limit.
@@ -13,6 +13,8 @@ None.
 7. The table and the maps show what happened in the replay.
 8. Two host writes go to the same logical page exactly when they touch the same page of the trace.
 9. Every policy gets the trace's page writes in order, pass after pass, with none dropped or added.
+10. Every policy starts from the same used drive.
+11. `--initial-erases` never changes a block's limit.
 
 ## Other rules
 - Each policy is drawn as it is when it stops.
@@ -20,7 +22,8 @@ None.
 - A block's limit is rounded toward the nominal one, so a very low endurance shows little variation. A die's mean limit is rounded down.
 - The default minimum limit, half the nominal one, is rounded up. The default maximum, twice the nominal one, stops at a billion.
 - Blocks are numbered across the dies: the first block of every die, then the second, and so on. The lowest number breaks any tie that's left.
-- The drive starts unworn and full. The logical pages fill the lowest blocks, hot pages first, and that costs no writes or erases.
+- The drive starts full. The logical pages fill the lowest live blocks, hot pages first, and that costs no writes or erases.
+- Each block starts with `--initial-erases` erases, or retired at its limit if that's no higher. Those that start retired come out of the spare blocks, so the number of logical pages stays the same. The drive may then start with fewer than three live spare blocks, or none.
 - The host's writes and the pages that garbage collection moves go to separate open blocks. Each opens the least worn free block.
 - When the host needs a block, the drive collects garbage until more than its reserve is free, or nothing more can be collected. The reserve is a quarter of the live spare blocks, and at least two.
 - It collects the closed block with the fewest valid pages, and of those the least worn, if that block isn't full of valid pages and they fit elsewhere.
