@@ -65,16 +65,50 @@ pub type Flash {
     }
   }
 
-// Returns unworn flash with a block for each limit. The logical pages fill the first blocks.
-pub fn Flash.new(limits: [EraseLimit], pages_per_block: PagesPerBlock, page_count: Size) -> Flash {
-  require page_count <= limits.size * pages_per_block
+// Returns how many blocks are still live after that many erases each.
+pub fn survivors(limits: [EraseLimit], erases: Size) -> Size {
+  limits.count(limit => limit > erases)
+}
+
+// Returns flash with a block for each limit. Each has had `initial_erases`, or was retired at its
+// limit on the way. The logical pages fill the first live blocks.
+pub fn Flash.new(
+  limits: [EraseLimit],
+  pages_per_block: PagesPerBlock,
+  page_count: Size,
+  initial_erases: Size = 0,
+) -> Flash {
+  require page_count <= survivors(limits, initial_erases) * pages_per_block
+  claim never panics
+  claim result.pages_per_block == pages_per_block
+  claim result.pages.size() == page_count and result.limits == limits
+  claim every id: Id<Block> {
+    if result.live.get(id) is some(block) { block.written == result.valid_pages(id).size }
+  }
+
+  var flash = before_any_loss(limits, pages_per_block, page_count, initial_erases)
+  for number, limit in limits {
+    if limit <= initial_erases { flash.erase(flash.ids[number]) }
+  }
+
+  flash
+}
+
+// The same flash, but each block that's to be retired is empty, and has its last erase to come.
+fn before_any_loss(
+  limits: [EraseLimit],
+  pages_per_block: PagesPerBlock,
+  page_count: Size,
+  initial_erases: Size,
+) -> Flash {
+  proved require page_count <= survivors(limits, initial_erases) * pages_per_block
   claim never panics
   claim result.pages_per_block == pages_per_block
   claim result.live.size() == limits.size and result.retired.is_empty()
   claim result.pages.size() == page_count and result.limits == limits
   claim every id: Id<Block> {
     if result.live.get(id) is some(block) {
-      is_new(block, limits) and block.written == result.valid_pages(id).size
+      is_new(block, limits, initial_erases) and block.written == result.valid_pages(id).size
     }
   }
 
@@ -96,11 +130,17 @@ pub fn Flash.new(limits: [EraseLimit], pages_per_block: PagesPerBlock, page_coun
       if pages.has(page) { homes.owner_of(page) is not none }
     }
 
-    written = min(pages_per_block, page_count - pages.size())
-    home = live.add(Block { number, limit, written })
+    written = if limit > initial_erases {
+      min(pages_per_block, page_count - pages.size())
+    } else {
+      0
+    }
+
+    home = live.add(Block { number, limit, erases: min(initial_erases, limit - 1), written })
     ids.push(home)
     for filled in 0..written {
-      invariant pages.size() == min(page_count, number * pages_per_block) + filled
+      invariant pages.size()
+        == min(page_count, survivors(limits[..number], initial_erases) * pages_per_block) + filled
       invariant every id: Id<Block> {
         if live.get(id) is some(block) {
           homes.members_of(id).size == if id == home { filled } else { block.written }
@@ -117,8 +157,11 @@ pub fn Flash.new(limits: [EraseLimit], pages_per_block: PagesPerBlock, page_coun
   Flash { pages_per_block, ids, limits: proof_only(limits), live, retired: Map(), pages, homes }
 }
 
-spec fn is_new(block: Block, limits: [EraseLimit]) -> Bool {
-  block.erases == 0 and block.number < limits.size and block.limit == limits[block.number]
+spec fn is_new(block: Block, limits: [EraseLimit], initial_erases: Int) -> Bool {
+  block.number < limits.size
+    and block.limit == limits[block.number]
+    and block.erases == min(initial_erases, block.limit - 1)
+    and (block.limit > initial_erases or block.written == 0)
 }
 
 pub fn Flash.home_of(self, page: Id<Page>) -> Id<Block> {

@@ -9,6 +9,33 @@ test "new flash holds every page, in its first blocks" {
     == [0, 0, 0, 0, 1, 1]
 }
 
+test "used flash has the same erases in every block, and needs only the rest to retire one" {
+  var flash = Flash([5, 6, 7], 4, 3, initial_erases: 4)
+  expect flash.blocks() == [
+    Block { number: 0, limit: 5, erases: 4, written: 3 },
+    Block { number: 1, limit: 6, erases: 4 },
+    Block { number: 2, limit: 7, erases: 4 },
+  ]
+
+  flash.erase(flash.ids[1])
+  expect flash.retired.is_empty()
+  flash.erase(flash.ids[1])
+  expect flash.retired.keys() == [flash.ids[1]]
+}
+
+test "a block that can't survive the initial erases is retired at its limit, and holds no page" {
+  flash = Flash([4, 5, 1, 9, 3], 2, 4, initial_erases: 4)
+  expect flash.blocks() == [
+    Block { number: 0, limit: 4, erases: 4 },
+    Block { number: 1, limit: 5, erases: 4, written: 2 },
+    Block { number: 2, limit: 1, erases: 1 },
+    Block { number: 3, limit: 9, erases: 4, written: 2 },
+    Block { number: 4, limit: 3, erases: 3 },
+  ]
+  expect flash.retired.size == 3 and flash.live.size() == 2
+  expect flash.pages.ids().map(page => flash.live.at(flash.home_of(page)).number) == [1, 1, 3, 3]
+}
+
 test "a rewritten page leaves a stale copy, which takes up room until it's erased" {
   var flash = Flash([5, 5], 2, 1)
   (first, second, page) = (flash.live.id_at(0), flash.live.id_at(1), flash.pages.id_at(0))
