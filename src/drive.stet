@@ -2,7 +2,7 @@
 // garbage when free blocks run low.
 import idmap { Id }
 import ./endurance { EraseLimit }
-import ./flash { Block, Flash, Page, PagesPerBlock }
+import ./flash { Block, Flash, Page, PagesPerBlock, survivors }
 import ./policy { Leveling, most_wear }
 import ./ranking { Ranking }
 
@@ -13,9 +13,17 @@ pub const min_spare_blocks = 3
 // An IdMap holds no more values than this.
 pub const max_pages = 4_294_967_295
 
-// The logical pages fill `data_blocks` blocks exactly, and the other blocks are spare.
-pub data Geometry { limits: List<EraseLimit>, pages_per_block: PagesPerBlock, data_blocks: Size }
-  where data_blocks + min_spare_blocks <= limits.size, limits.size * pages_per_block <= max_pages
+// The logical pages fill `data_blocks` blocks exactly, and the other blocks are spare. Any that the
+// initial erases retire are among the spare ones.
+pub data Geometry {
+  limits: List<EraseLimit>,
+  pages_per_block: PagesPerBlock,
+  data_blocks: Size,
+  initial_erases: Size = 0,
+}
+  where data_blocks + min_spare_blocks <= limits.size,
+    limits.size * pages_per_block <= max_pages,
+    data_blocks <= survivors(limits, initial_erases)
 
 // A live block is free, open for writing, or closed. Ranking it as a victim is what closes it.
 // While the drive is working on a block, it's none of those, and is said to be in hand.
@@ -104,13 +112,15 @@ spec fn Drive.room_for_moves(self) -> Int {
 pub fn Drive.new(geometry: Geometry, leveling: Leveling) -> Drive {
   claim never panics
   claim result.flash.pages.size() == geometry.data_blocks * geometry.pages_per_block
-  claim result.flash.limits == geometry.limits and result.writes == 0 and result.losses.is_empty()
+  claim result.flash.limits == geometry.limits and result.writes == 0
+  claim every loss in result.losses { loss == 0 }
 
   page_count = geometry.data_blocks * geometry.pages_per_block
-  unworn = Flash(geometry.limits, geometry.pages_per_block, page_count)
-  ids = unworn.ids
+  used = Flash(geometry.limits, geometry.pages_per_block, page_count, geometry.initial_erases)
+  ids = used.ids
   var drive = Drive {
-    flash: unworn,
+    losses: List.filled(used.retired.size, 0),
+    flash: used,
     leveling,
     data_blocks: geometry.data_blocks,
     free: Ranking(ids.size),
@@ -124,6 +134,7 @@ pub fn Drive.new(geometry: Geometry, leveling: Leveling) -> Drive {
       not drive.free.ranks(later) and not drive.victims.ranks(later)
     }
 
+    if not drive.flash.live.has(id) { continue }
     if drive.flash.valid_pages(id).is_empty() { drive.release(id) } else { drive.rank(id) }
   }
 

@@ -65,6 +65,15 @@ test "a loss is dated by the writes that came before it" {
   expect drive.write(0) and drive.losses == [2]
 }
 
+test "a drive that begins with no live spare block holds its pages, but takes no write" {
+  limits: List<EraseLimit> = [2, 9, 1, 9, 3]
+  geometry = Geometry { limits, pages_per_block: 2, data_blocks: 2, initial_erases: 3 }
+  var drive = Drive(geometry, Leveling { policy: each(Policy.all), nominal: 5, gap: 5 })
+  expect not drive.write(0) and drive.losses == [0, 0, 0]
+  expect drive.flash.blocks().map(block => block.erases) == [2, 3, 1, 3, 3]
+  expect_the_rules(drive)
+}
+
 // Rewrites one page of a drive whose other pages never change, and returns each block's erases.
 fn erases_after_hammering(chosen: Policy) -> List<Size> {
   geometry = Geometry { limits: List.filled(8, 1000), pages_per_block: 1, data_blocks: 3 }

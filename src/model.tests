@@ -23,10 +23,19 @@ pub data Model {
   losses: List<Int> = [],
 }
 
+// Erases every block so many times, as a bench does before the host's first write.
+pub fn Model.cycle(edit self, times: Int) {
+  for _ in 0..times {
+    for at in @in_state(:free) { @erase(at) }
+  }
+}
+
 pub fn Model.fill(edit self) {
+  live = @in_state(:free)
   for page in 0..@data_blocks * @pages_per_block {
-    @put(page, page / @pages_per_block)
-    @blocks[page / @pages_per_block].state = :closed
+    at = live[page / @pages_per_block]
+    @put(page, at)
+    @blocks[at].state = :closed
   }
 }
 

@@ -1,4 +1,4 @@
-// Replays a workload on a new drive, under one policy.
+// Replays a workload on a drive of its own, under one policy.
 import ./drive { Drive, Geometry }
 import ./endurance { EraseLimit }
 import ./flash { Block }
@@ -42,11 +42,16 @@ spec fn are_in_order(losses: [Size], writes: Int) -> Bool {
   every at, loss in losses { loss <= writes and (at == 0 or losses[at - 1] <= loss) }
 }
 
+// The tenth loss came with the last write, or else the drive began with it and took no write.
+spec fn has_just_lost_ten(losses: [Size], writes: Int) -> Bool {
+  losses.size >= 10 and losses[9] == max(writes - 1, 0)
+}
+
 // The stream went on until the trial's end, unless the drive wore out, and no further.
 spec fn Trial.stops_at(self, ending: Ending, losses: [Size], writes: Int) -> Bool {
   match ending {
     :end_of_stream => @length is some(length) and writes == length
-    :tenth_loss => @length is none and losses.size >= 10 and losses[9] == writes - 1
+    :tenth_loss => @length is none and has_just_lost_ten(losses, writes)
     :worn_out => if @length is some(length) {
       writes < length
     } else {
@@ -85,7 +90,7 @@ fn outcome_of(device: Drive, chosen: Policy, ending: Ending) -> Outcome {
 
 fn Trial.write_stream(self, edit device: Drive) -> Ending {
   proved require @workload.fits(device.flash.pages.size())
-  proved require device.writes == 0, device.losses.is_empty()
+  proved require device.writes == 0, every loss in device.losses { loss == 0 }
   claim never panics except [drive.plus_one]
   claim device.flash.limits == old device.flash.limits
   claim are_in_order(device.losses, device.writes)
@@ -102,7 +107,7 @@ fn Trial.write_stream(self, edit device: Drive) -> Ending {
     invariant if @length is some(length) {
       device.writes <= length
     } else {
-      device.losses.size < 10 or device.losses[9] == device.writes - 1
+      device.losses.size < 10 or has_just_lost_ten(device.losses, device.writes)
     }
 
     if @length == device.writes { return :end_of_stream }

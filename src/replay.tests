@@ -50,6 +50,7 @@ fn expect_same_as_model_given(trial: Trial, leveling: Leveling, page_after: fn(I
     blocks: trial.geometry.limits.map(limit => ModelBlock { limit }),
   }
 
+  plain.cycle(trial.geometry.initial_erases)
   plain.fill()
 
   var ending: Ending = if trial.length is none { :tenth_loss } else { :end_of_stream }
@@ -70,6 +71,19 @@ fn expect_same_as_model_given(trial: Trial, leveling: Leveling, page_after: fn(I
 
 test "a replay agrees with a plain model" (sample: Sample, chosen: Policy) {
   expect_same_as_model(sample.trial(), Leveling { policy: chosen, nominal: 5, gap: sample.gap })
+}
+
+test "a replay on a used drive agrees with a plain model" (
+  sample: Sample,
+  erases: SmallLimit,
+  chosen: Policy,
+) {
+  // Any count that leaves enough live blocks for the data, from none up to the most that does.
+  unworn = sample.trial()
+  too_many = unworn.geometry.limits.sorted()[sample.spare_blocks]
+  geometry = Geometry { ..unworn.geometry, initial_erases: erases % too_many }
+  leveling = Leveling { policy: chosen, nominal: 5, gap: sample.gap }
+  expect_same_as_model(Trial { ..unworn, geometry }, leveling)
 }
 
 type Writes = List<(u8, PageCount)> where it.size > 0
@@ -107,6 +121,14 @@ fn larger_trial(length: Size?) -> Trial {
 test "a longer replay agrees with the model, however it ends" {
   leveling = Leveling { policy: each(Policy.all), nominal: 25, gap: 10 }
   expect_same_as_model(larger_trial(each(none, some(1000), some(1_000_000))), leveling)
+}
+
+// The lowest limit is 15. 17 erases retire 9 blocks, 18 retire 11, and 23 leave one spare block.
+test "a longer replay on a used drive agrees with the model, however many blocks it began without" {
+  unworn = larger_trial(each(none, some(1_000_000)))
+  geometry = Geometry { ..unworn.geometry, initial_erases: each(14, 15, 17, 18, 23) }
+  leveling = Leveling { policy: each(Policy.all), nominal: 25, gap: 10 }
+  expect_same_as_model(Trial { ..unworn, geometry }, leveling)
 }
 
 test "a stream of a fixed length goes on past the tenth loss, until the drive is worn out" {
