@@ -88,6 +88,7 @@ table Mistake    | arguments: Str         | message: Str {
   high_minimum   | "--min-endurance 1001" | "--min-endurance is above --endurance"
   low_maximum    | "--max-endurance 999"  | "--max-endurance is below --endurance"
   no_endurance   | "--endurance 0"        | "--endurance"
+  too_worn       | "--initial-erases 999" | "lower --initial-erases"
   lone_page_size | "--page-size 4096"     | "--page-size needs --trace"
   unknown_policy | "-p best"              | "greedy, dynamic, static, aware"
 }
@@ -296,5 +297,136 @@ test "the help describes a trace" with scenarios {
     expect ["--trace FILE", "op,offset,length", "--page-size BYTES"].all(
       part => help.contains(part)
     )
+  })
+}
+
+test "initial erases count in the life that's left, and aren't writes" with scenarios {
+  arguments = "--initial-erases 300 --writes 0 -p greedy"
+  table_text = """
+    57 dies, 2,052 blocks, erase limits from 654 to 1,326, starting at 300 erases
+    26,256 logical pages, with 99.9% of the writes going to 5,251 of them
+
+    policy  first loss  tenth loss  writes  retired  life left  write amp  stopped at
+    greedy           -           -       0        0      68.8%          -  end of stream
+
+    """
+  with_tool(() => {
+    expect run_command("--out maps {arguments}") == CommandResult { stdout: table_text }
+  })
+}
+
+const five_dies = "--wafer 75 --blocks-per-die 10 --pages-per-block 4 --spare 40 --endurance 40"
+
+test "each policy runs from a used drive until its tenth loss" with scenarios {
+  arguments = "{five_dies} --hot-writes 90 --initial-erases 15"
+  table_text = """
+    5 dies, 50 blocks, erase limits from 29 to 47, starting at 15 erases
+    120 logical pages, with 90% of the writes going to 24 of them
+
+    policy   first loss  tenth loss  writes  retired  life left  write amp  stopped at
+    greedy          832       1,580   1,581       10      28.3%       1.56  tenth loss
+    dynamic       1,788       2,396   2,397       10      15.7%       1.43  tenth loss
+    static        1,812       2,128   2,129       10      15.6%       1.56  tenth loss
+    aware         2,536       2,640   2,641       12       2.8%       1.60  tenth loss
+
+    """
+  with_tool(() => {
+    expect run_command("--out maps {arguments}") == CommandResult { stdout: table_text }
+  })
+}
+
+test "with no initial erases, the first line doesn't mention them" with scenarios {
+  arguments = "{five_dies} --hot-writes 90 --initial-erases 0"
+  table_text = """
+    5 dies, 50 blocks, erase limits from 29 to 47
+    120 logical pages, with 90% of the writes going to 24 of them
+
+    policy   first loss  tenth loss  writes  retired  life left  write amp  stopped at
+    greedy        1,172       2,672   2,673       10      43.4%       1.62  tenth loss
+    dynamic       3,944       4,356   4,357       10      17.9%       1.43  tenth loss
+    static        3,600       3,984   3,985       12      14.1%       1.58  tenth loss
+    aware         4,364       4,468   4,468       15       2.8%       1.59  worn out
+
+    """
+  with_tool(() => {
+    expect run_command("--out maps {arguments}") == CommandResult { stdout: table_text }
+  })
+}
+
+test "aware sees a weaker block as more worn from the start" with scenarios {
+  arguments = "--endurance 3000 --initial-erases 1200 --writes 20000 -p static -p aware"
+  table_text = """
+    57 dies, 2,052 blocks, erase limits from 1,960 to 3,979, starting at 1,200 erases
+    26,256 logical pages, with 99.9% of the writes going to 5,251 of them
+
+    policy  first loss  tenth loss  writes  retired  life left  write amp  stopped at
+    static           -           -  20,000        0      58.3%       1.17  end of stream
+    aware            -           -  20,000        0      58.3%       1.87  end of stream
+
+    """
+  with_tool(() => {
+    expect run_command("--out maps {arguments}") == CommandResult { stdout: table_text }
+  })
+}
+
+const eight_blocks = "--wafer 40 --blocks-per-die 8 --pages-per-block 1 --spare 50 --variation 0"
+const every_page = "w,12288,4096\nw,0,16384\nw,4096,1\n"
+
+test "a trace is replayed on a drive that has had one erase" with scenarios {
+  arguments = "{eight_blocks} --endurance 3 --writes 1000 --initial-erases 1"
+  table_text = """
+    1 die, 8 blocks, erase limits from 3 to 3, starting at 1 erase
+    4 logical pages, with a trace of 6 page writes going to 4 of them
+
+    policy   first loss  tenth loss  writes  passes  retired  life left  write amp  stopped at
+    greedy            6           -       9    1.50        3      29.2%       1.00  worn out
+    dynamic           9           -      11    1.83        3      20.8%       1.00  worn out
+    static            4           -       7    1.16        3      20.8%       1.57  worn out
+    aware             4           -       7    1.16        3      20.8%       1.57  worn out
+
+    """
+  with_tool(() => {
+    expect run_with_trace(every_page, arguments) == CommandResult { stdout: table_text }
+  })
+}
+
+test "the initial erases may be one less than the endurance" with scenarios {
+  arguments = "{eight_blocks} --endurance 3 --writes 1000 --initial-erases 2 -p dynamic"
+  table_text = """
+    1 die, 8 blocks, erase limits from 3 to 3, starting at 2 erases
+    4 logical pages, with a trace of 6 page writes going to 4 of them
+
+    policy   first loss  tenth loss  writes  passes  retired  life left  write amp  stopped at
+    dynamic           2           -       3    0.50        3      20.8%       1.00  worn out
+
+    """
+  with_tool(() => {
+    expect run_with_trace(every_page, arguments) == CommandResult { stdout: table_text }
+  })
+}
+
+test "a drive that begins with ten retired blocks stops at once, unless --writes is given"
+    with scenarios {
+  with_tool(() => {
+    used = "{small} --variation 100 --initial-erases 26 -p greedy"
+    row = words_of_row(run_command(used).stdout, "greedy")
+    expect row[1..4] == ["0", "0", "0"] and row[7..] == ["tenth", "loss"]
+    expect words_of_row(run_command("{used} --writes 9").stdout, "greedy")[1..4] == ["0", "0", "9"]
+  })
+}
+
+test "initial erases that aren't a whole number below the endurance are refused" with scenarios {
+  value = each("1000", "2.5", "-1", "many", "1e2", "99999999999999999999", "40 --endurance 40")
+  with_tool(() => {
+    refused = run_command("--out maps --variation 0 --initial-erases {value}")
+    expect refused.exit_code == 2 and refused.stdout == ""
+    expect refused.stderr.contains("--initial-erases")
+    expect read_file("maps/comparison.svg") is none
+  })
+}
+
+test "the help describes the initial erases" with scenarios {
+  with_tool(() => {
+    expect run_command("--help").stdout.contains("--initial-erases N")
   })
 }

@@ -24,9 +24,12 @@ pub data Options {
   variation: Variation = 40,  // how far the process can move a limit from the nominal one
   wafer_seed: u64 = 1,  // chooses the pattern of variation
   spare: Percent = 20,  // the share of blocks beyond those that the logical pages fill
-  hot_pages: Percent?,  // the share of logical pages that are hot (default: 20)
+  // the erases that each block has had before the replay, from 0 to one less than --endurance. A
+  // block whose limit is no higher starts retired
+  initial_erases: Size = 0,
+  hot_pages: Percent?,   // the share of logical pages that are hot (default: 20)
   hot_writes: Percent?,  // the share of writes that go to hot pages (default: 99.9)
-  workload_seed: u64?,  // chooses the stream of writes (default: 1)
+  workload_seed: u64?,   // chooses the stream of writes (default: 1)
   // recorded writes to replay over and over, in place of hot and cold pages. Each line is
   // op,offset,length, as in W,8192,4096: W or Write, R or Read, and then two numbers of bytes
   trace: cli.File?,
@@ -38,6 +41,7 @@ pub data Options {
 }
   where (min_endurance else endurance) <= endurance, "--min-endurance is above --endurance",
     (max_endurance else endurance) >= endurance, "--max-endurance is below --endurance",
+    initial_erases < endurance, "--initial-erases has to be below --endurance",
     trace is none or hot_pages is none, "--hot-pages can't be used with --trace",
     trace is none or hot_writes is none, "--hot-writes can't be used with --trace",
     trace is none or workload_seed is none, "--workload-seed can't be used with --trace",
@@ -98,6 +102,7 @@ pub fn Options.request(self, recorded: Recording?) -> Request {
     wafer_seed: @wafer_seed,
     pages_per_block: @pages_per_block,
     spare: @spare,
+    initial_erases: @initial_erases,
     demand: if recorded is some(writes) {
       :recorded(writes)
     } else {

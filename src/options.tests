@@ -11,7 +11,7 @@ test "each option reaches its own place" {
     --wafer 150.5 --edge 2.25 --die-width 9.5 --die-height 14 --blocks-per-die 12
     --pages-per-block 8 --endurance 300 --min-endurance 210 --max-endurance 370 --variation 25
     --wafer-seed 7 --spare 30 --hot-pages 10 --hot-writes 85.5 --workload-seed 11 --writes 5000
-    --policy static --policy greedy --wear-gap 6
+    --policy static --policy greedy --wear-gap 6 --initial-erases 45
     """
   expect request_for(arguments) == Request {
     layout: Wafer {
@@ -25,6 +25,7 @@ test "each option reaches its own place" {
     wafer_seed: 7,
     pages_per_block: 8,
     spare: 30,
+    initial_erases: 45,
     demand: :mixed(hot_pages: 10, hot_writes: 85.5, seed: 11),
     length: 5000,
     policies: [:static, :greedy],
@@ -39,6 +40,7 @@ test "an option that's left out has its default" {
     wafer_seed: 1,
     pages_per_block: 16,
     spare: 20,
+    initial_erases: 0,
     demand: :mixed(hot_pages: 20, hot_writes: 99.9, seed: 1),
     length: none,
     policies: [:greedy, :dynamic, :static, :aware],

@@ -66,7 +66,10 @@ pub fn describe_wafer(results: Study) -> Text {
   (lowest, highest) = limit_range(results)
   dies = results.layout.die_count().with_noun("die", "dies")
   blocks = results.sites.size.with_commas()
-  "{dies}, {blocks} blocks, erase limits from {lowest.with_commas()} to {highest.with_commas()}"
+  limits = "erase limits from {lowest.with_commas()} to {highest.with_commas()}"
+  erases = results.trial.geometry.initial_erases
+  start = if erases == 0 { "" } else { ", starting at {erases.with_noun("erase")}" }
+  "{dies}, {blocks} blocks, {limits}{start}"
 }
 
 pub fn describe_workload(results: Study) -> Text {

@@ -2,7 +2,7 @@
 import cores
 import ./drive { Geometry, max_pages, min_spare_blocks }
 import ./endurance { Endurance }
-import ./flash { Block, PagesPerBlock }
+import ./flash { Block, PagesPerBlock, survivors }
 import ./policy { Leveling, Policy, WearGap }
 import ./process { Site }
 import ./recording { Recording }
@@ -19,6 +19,7 @@ pub data Request {
   wafer_seed: u64,
   pages_per_block: PagesPerBlock,
   spare: Percent,
+  initial_erases: Size = 0,
   demand: Demand,
   length: Size?,
   policies: List<Policy>,
@@ -35,6 +36,7 @@ pub table Problem | message: LogLine {
   no_data         | "no block is left for data, so lower --spare or add blocks"
   no_hot_pages    | "there are hot writes but no hot page, so raise --hot-pages"
   no_cold_pages   | "there are cold writes but no cold page, so lower --hot-pages"
+  too_worn        | "too few blocks survive to hold the data, so lower --initial-erases or raise --spare"
 }
 
 // A trace writes more distinct pages than the drive has logical ones.
@@ -79,7 +81,15 @@ pub fn Request.run(self) -> Study {
   writes = @demand.workload_for(u32(data_blocks * @pages_per_block))
   sites = process.fabricate(@layout, @rating, @wafer_seed)
   limits = sites.map(site => site.limit)
-  geometry = Geometry { limits, pages_per_block: @pages_per_block, data_blocks }
+  if survivors(limits, @initial_erases) < data_blocks { fail Problem.too_worn }
+
+  geometry = Geometry {
+    limits,
+    pages_per_block: @pages_per_block,
+    data_blocks,
+    initial_erases: @initial_erases,
+  }
+
   trial = Trial { geometry, workload: writes, length: @length }
   levelings =
     @policies.map(chosen => Leveling { policy: chosen, nominal: @rating.nominal, gap: @gap })

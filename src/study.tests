@@ -43,6 +43,31 @@ test "each policy is replayed on the drive and the workload that were asked for"
     == small().policies.map(chosen => trial.run(Leveling { policy: chosen, nominal: 40, gap: 12 }))
 }
 
+test "initial erases wear every policy's blocks alike, and change no limit" {
+  (unworn, erases) = (small().run(), each(0..54))
+  results = Request { ..small(), initial_erases: erases, length: 0 }.run()
+  expect results.sites == unworn.sites and results.trial.workload == unworn.trial.workload
+  for outcome in results.outcomes {
+    expect outcome.blocks == results.outcomes[0].blocks
+    expect outcome.blocks.map(block => (block.limit, Int(block.erases)))
+      == unworn.sites.map(site => (site.limit, min(erases, site.limit)))
+  }
+}
+
+test "initial erases may retire every spare block, and no more" {
+  request = Request { ..small(), spare: 35, length: 50 }
+  limits = request.run().trial.geometry.limits.sorted()
+
+  // 14 of the 40 blocks are spare.
+  expect limits[13] < limits[14]
+  for outcome in Request { ..request, initial_erases: limits[13] }.run().outcomes {
+    expect outcome.losses == List.filled(14, 0)
+    expect outcome.writes == 0 and outcome.ending == :worn_out
+  }
+
+  expect Request { ..request, initial_erases: limits[14] }.run() fails :too_worn
+}
+
 test "a trace may write every logical page, and no more" {
   full = try Recording.of([Span { first: 500, end: 560 }, Span { first: 0, end: 40 }])
   expect Request { ..small(), demand: :recorded(full) }.run().trial.workload == :recorded(full)
