@@ -32,18 +32,27 @@ fn comparison_figure(results: Study) -> Html {
     panels.push(panel(results, title, state(outcome), life_shading(results, outcome)))
   }
 
+  // A used drive's description is longer, and the two together could run off the picture.
+  descriptions: List<Text> = [report.describe_wafer(results), report.describe_workload(results)]
+  subtitles: List<Text> = if results.trial.geometry.initial_erases > 0 {
+    descriptions
+  } else {
+    [descriptions.join(" · ")]
+  }
+
+  table_top = 72 + subtitle_height * subtitles.size
+
   rows = report.rows(results.outcomes, results.trial.workload)
   legends: Html = "{moved(0, 0, limits_legend(results))}{moved(400, 0, life_legend())}"
-  legends_top = 130 + row_height * rows.size
+  legends_top = table_top + 40 + row_height * rows.size
   top = legends_top + 80
   placed = List.filled_by(panels.size, at => {
     moved(40 + 400 * (at % 3), top + 450 * (at / 3), panels[at])
   })
 
   height = top + 450 * panels.size.ceil_div(3)
-  subtitle = "{report.describe_wafer(results)} · {report.describe_workload(results)}"
-  content: Html = "{moved(40, 90, table_of(rows))}{moved(70, legends_top, legends)}{placed}"
-  document(1260, height, "Wear leveling under process variation", subtitle, content)
+  content: Html = "{moved(40, table_top, table_of(rows))}{moved(70, legends_top, legends)}{placed}"
+  document(1260, height, "Wear leveling under process variation", subtitles, content)
 }
 
 fn panel(results: Study, title: Str, subtitle: Str, shading: Shading) -> Html {
@@ -167,22 +176,28 @@ fn legend(scale: Scale, caption: Str, low: Str, high: Str) -> Html {
 
 fn single_map(results: Study, title: Str, subtitle: Str, shading: Shading, key: Html) -> Html {
   map = wafer_map.draw(results.layout, results.sites, shading, 720.0)
-  document(800, 900, title, subtitle, "{moved(400, 455, map)}{moved(40, 845, key)}")
+  document(800, 900, title, [subtitle], "{moved(400, 455, map)}{moved(40, 845, key)}")
 }
 
 fn moved(x: Int, y: Int, content: Html) -> Html {
   "<g transform=\"translate({x} {y})\">\n{content}\n</g>\n"
 }
 
-fn document(width: Int, height: Int, title: Str, subtitle: Str, content: Html) -> Html {
+const subtitle_height = 18
+
+fn document(width: Int, height: Int, title: Str, subtitles: [Text], content: Html) -> Html {
+  lines: List<Html> = List.filled_by(subtitles.size, at => {
+    y = 68 + subtitle_height * at
+    "<text x=\"40\" y=\"{y}\" font-size=\"13\" fill=\"#566070\">{subtitles[at]}</text>\n"
+  })
+
   """
     <svg xmlns="http://www.w3.org/2000/svg" width="{width}" height="{height}"
       viewBox="0 0 {width} {height}" font-family="Helvetica, Arial, sans-serif" fill="#1f2733">
     <title>{title}</title>
     <rect width="{width}" height="{height}" fill="#ffffff"/>
     <text x="40" y="44" font-size="20" font-weight="bold">{title}</text>
-    <text x="40" y="68" font-size="13" fill="#566070">{subtitle}</text>
-    {content}</svg>
+    {lines}{content}</svg>
 
     """
 }

@@ -197,6 +197,24 @@ test "with a trace, the comparison describes it, and fits its passes into the ta
     == List.filled_by(2 * 9, at => "x=\"{columns[at % 9]}\" y=\"{18 + 26 * (at / 9)}\"")
 }
 
+fn subtitles_of(svg: Str) -> List<Text> { between(svg, `font-size="13" fill="#566070">`, "<") }
+
+test "a used drive's description gets a line of its own, and the comparison makes room for it" {
+  wafer_line = "2 dies, 4 blocks, erase limits from 100 to 500"
+  workload_line = "1 logical page, with 0% of the writes going to 0 of them"
+  expect subtitles_of(svg_named("comparison.svg")) == ["{wafer_line} · {workload_line}"]
+
+  geometry = Geometry { ..two_dies().trial.geometry, initial_erases: 12 }
+  used = Study { ..four_policies(), trial: Trial { ..two_dies().trial, geometry } }
+  expect subtitles_of(svg_of(used, "limits.svg")) == ["{wafer_line}, starting at 12 erases"]
+
+  svg = svg_of(used, "comparison.svg")
+  expect subtitles_of(svg) == ["{wafer_line}, starting at 12 erases", workload_line]
+  expect between(svg, `<text x="40" y="`, "\"") == ["44", "68", "86"]
+  expect svg.contains("translate(40 108)") and svg.contains("translate(40 358)")
+  expect svg.contains("viewBox=\"0 0 1260 1258\"")
+}
+
 // Four square dies in the middle of a 200 mm wafer, whose blocks are unworn unless they're retired.
 fn four_dies(side: Int, blocks_per_die: Int, retired: [Int]) -> Study {
   layout = Wafer {

@@ -415,6 +415,17 @@ test "a drive that begins with ten retired blocks stops at once, unless --writes
   })
 }
 
+test "initial erases count in a map's colors, labels and tooltips" with scenarios {
+  with_tool(() => {
+    arguments = "{eight_blocks} --endurance 4 --hot-pages 50 --writes 0 --initial-erases 2"
+    expect run_command("--out maps {arguments}").exit_code == 0
+
+    map = read_file("maps/greedy.svg") else panic("the map wasn't saved")
+    expect map.count("fill=\"#21918c\"") == 8  // half worn
+    expect map.contains(">50%</text>") and map.contains("Die 1: 50.0% of its life left")
+  })
+}
+
 test "initial erases that aren't a whole number below the endurance are refused" with scenarios {
   value = each("1000", "2.5", "-1", "many", "1e2", "99999999999999999999", "40 --endurance 40")
   with_tool(() => {
