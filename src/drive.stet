@@ -113,6 +113,7 @@ pub fn Drive.new(geometry: Geometry, leveling: Leveling) -> Drive {
   claim never panics
   claim result.flash.pages.size() == geometry.data_blocks * geometry.pages_per_block
   claim result.flash.limits == geometry.limits and result.writes == 0
+  claim result.flash.is_cycled(geometry.initial_erases)
   claim every loss in result.losses { loss == 0 }
 
   page_count = geometry.data_blocks * geometry.pages_per_block

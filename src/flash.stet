@@ -82,16 +82,35 @@ pub fn Flash.new(
   claim never panics
   claim result.pages_per_block == pages_per_block
   claim result.pages.size() == page_count and result.limits == limits
+  claim result.is_cycled(initial_erases)
   claim every id: Id<Block> {
     if result.live.get(id) is some(block) { block.written == result.valid_pages(id).size }
   }
 
   var flash = before_any_loss(limits, pages_per_block, page_count, initial_erases)
   for number, limit in limits {
+    invariant flash.limits == limits and flash.pages.size() == page_count
+    invariant every at, id in flash.ids {
+      if at < number and limits[at] <= initial_erases {
+        not flash.live.has(id)
+      } else {
+        flash.live.get(id) is some(block)
+          and is_new(block, limits, initial_erases)
+          and block.written == flash.valid_pages(id).size
+      }
+    }
+
     if limit <= initial_erases { flash.erase(flash.ids[number]) }
   }
 
   flash
+}
+
+// Each block has had that many erases, or as many as its limit allows.
+pub spec fn Flash.is_cycled(self, times: Int) -> Bool {
+  every id in @ids {
+    @wear_of(id) is some((erases, limit)) and erases == min(times, limit)
+  }
 }
 
 // The same flash, but each block that's to be retired is empty, and has its last erase to come.
@@ -116,6 +135,8 @@ fn before_any_loss(
   var ids = List<Id<Block>>()
   for number, limit in limits {
     invariant ids.size == number
+    invariant pages.size()
+      == min(page_count, survivors(limits[..number], initial_erases) * pages_per_block)
 
     // A block's number is its place in `ids`.
     invariant every at, id in ids { live.get(id) is some(block) and block.number == at }

@@ -70,6 +70,7 @@ pub fn Options.trace_page_size(self) -> PageSize { @page_size else 4096 }
 pub fn Options.request(self, recorded: Recording?) -> Request {
   claim never panics
   claim result.rating.nominal == @endurance and result.length == @writes
+  claim result.initial_erases == @initial_erases
   claim if recorded is some(writes) { result.demand == :recorded(writes) }
 
   // Unless they're given, the bounds are half the endurance, rounded up, and twice the endurance.
@@ -112,4 +113,18 @@ pub fn Options.request(self, recorded: Recording?) -> Request {
     policies: Set.of(if @policy.is_empty() { Policy.all[..] } else { @policy[..] }).keys(),
     gap: @wear_gap,
   }
+}
+
+// The limits come from a request's layout, rating and seed, so this option never changes one.
+pub proof fn initial_erases_change_nothing_else(
+  given: Options,
+  erases: Size,
+  recorded: Recording?,
+) {
+  require erases < given.endurance
+
+  claim identical(Options { ..given, initial_erases: erases }.request(recorded), Request {
+    ..given.request(recorded),
+    initial_erases: erases,
+  })
 }

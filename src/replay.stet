@@ -67,6 +67,11 @@ pub fn Trial.run(self, leveling: Leveling) -> Outcome {
   claim @stops_at(result.ending, result.losses, result.writes)
   claim never uses Drive.write except [Trial.write_stream]
 
+  // Whatever the policy, the stream begins on the trial's blocks, with the trial's initial erases.
+  claim before Trial.write_stream(_, start) {
+    start.flash.limits == @geometry.limits and start.flash.is_cycled(@geometry.initial_erases)
+  }
+
   var device = Drive(@geometry, leveling)
   ending = @write_stream(edit device)
   outcome_of(device, leveling.policy, ending)
@@ -95,6 +100,7 @@ fn Trial.write_stream(self, edit device: Drive) -> Ending {
   claim device.flash.limits == old device.flash.limits
   claim are_in_order(device.losses, device.writes)
     and @stops_at(result, device.losses, device.writes)
+  claim if result == :tenth_loss { (device.writes == 0) == (old device.losses.size >= 10) }
 
   // The drive gets a trace's page writes in order, pass after pass, and counts each that it takes.
   claim before Drive.write(target, page) {

@@ -59,7 +59,15 @@ pub fn Request.run(self) -> Study {
     result.trial.length == @length
       and result.trial.geometry.pages_per_block == @pages_per_block
       and result.trial.geometry.data_blocks == result.sites.size * (10_000 - @spare.units) / 10_000
+      and result.trial.geometry.initial_erases == @initial_erases
       and @demand.is_met_by(result.trial.workload)
+  }
+
+  // The initial erases are only refused if they leave fewer live blocks than the data fills.
+  claim if fails Problem.too_worn {
+    spec sites = process.fabricate(@layout, @rating, @wafer_seed)
+    sites.count(site => site.limit > @initial_erases)
+      < sites.size * (10_000 - @spare.units) / 10_000
   }
 
   // Every policy is replayed on that one trial, and nothing else goes into its outcome.
