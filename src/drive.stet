@@ -130,7 +130,6 @@ pub fn Drive.new(geometry: Geometry, leveling: Leveling) -> Drive {
   }
 
   for number, id in ids {
-    invariant drive.open_for_host is none and drive.open_for_moves is none
     invariant every later in number..ids.size {
       not drive.free.ranks(later) and not drive.victims.ranks(later)
     }

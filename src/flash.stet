@@ -89,7 +89,6 @@ pub fn Flash.new(
 
   var flash = before_any_loss(limits, pages_per_block, page_count, initial_erases)
   for number, limit in limits {
-    invariant flash.limits == limits and flash.pages.size() == page_count
     invariant every at, id in flash.ids {
       if at < number and limits[at] <= initial_erases {
         not flash.live.has(id)
