@@ -21,3 +21,10 @@ done
 "$PROGRAM" --out maps --wafer 10000 --die-width 1000 --die-height 1000 --endurance 1000000000 \
   --min-endurance 1 --variation 100 --wear-gap 0 --writes 500000 > table
 [ "$(grep -c 'end of stream$' table)" = 4 ]
+
+# The most initial erases. They retire every block that's weaker than the nominal one.
+"$PROGRAM" --out maps --wafer 300 --die-width 10 --die-height 10 --blocks-per-die "$blocks" \
+  --pages-per-block "$pages" --endurance 1000000000 --initial-erases 999999999 --spare 80 \
+  --writes 1000 > table
+grep -q 'to 1,000,000,000, starting at 999,999,999 erases$' table
+[ "$(grep -c '^[a-z]*  *0  *0  *1,000 .*end of stream$' table)" = 4 ]
