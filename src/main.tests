@@ -405,13 +405,101 @@ test "the initial erases may be one less than the endurance" with scenarios {
   })
 }
 
-test "a drive that begins with ten retired blocks stops at once, unless --writes is given"
+test "a well-used drive is compared by the blocks that each replay loses" with scenarios {
+  arguments = "--initial-erases 800"
+  table_text = """
+    57 dies, 2,052 blocks, erase limits from 654 to 1,326, starting at 800 erases with 303 blocks retired
+    26,256 logical pages, with 99.9% of the writes going to 5,251 of them
+
+    policy   first loss  tenth loss  writes  retired  life left  write amp  stopped at
+    greedy        4,448      54,848  54,849      313      17.0%       2.48  tenth loss
+    dynamic       4,352      42,944  42,945      313      17.1%       2.48  tenth loss
+    static        4,352      42,944  42,945      313      17.1%       2.48  tenth loss
+    aware         5,104      51,888  51,889      313      16.7%       4.29  tenth loss
+
+    """
+  with_tool(() => {
+    expect run_command("--out maps {arguments}") == CommandResult { stdout: table_text }
+  })
+}
+
+test "the retired column also counts the blocks that started retired" with scenarios {
+  arguments = "{five_dies} --hot-writes 90 --initial-erases 29"
+  table_text = """
+    5 dies, 50 blocks, erase limits from 29 to 47, starting at 29 erases with 2 blocks retired
+    120 logical pages, with 90% of the writes going to 24 of them
+
+    policy   first loss  tenth loss  writes  retired  life left  write amp  stopped at
+    greedy          144         496     497       14      13.6%       1.54  tenth loss
+    dynamic         148         752     753       12       8.8%       1.50  tenth loss
+    static          148         436     437       13      13.9%       1.66  tenth loss
+    aware           460         896     897       12       3.6%       1.63  tenth loss
+
+    """
+  with_tool(() => {
+    expect run_command("--out maps {arguments}") == CommandResult { stdout: table_text }
+  })
+}
+
+test "ten blocks that started retired are no loss, with a trace and --writes" with scenarios {
+  contents = "# op,offset,length\r\nW,12288,4096\r\n# afternoon\r\nW,0,16384\r\nW,4096,1\r\n"
+  arguments = "{five_dies} --initial-erases 32 --writes 300 -p greedy -p aware"
+  table_text = """
+    5 dies, 50 blocks, erase limits from 29 to 47, starting at 32 erases with 10 blocks retired
+    120 logical pages, with a trace of 6 page writes going to 4 of them
+
+    policy  first loss  tenth loss  writes  passes  retired  life left  write amp  stopped at
+    greedy         128           -     288   48.00       19      12.2%       1.07  worn out
+    aware            -           -     300   50.00       10      11.7%       1.26  end of stream
+
+    """
+  with_tool(() => {
+    expect run_with_trace(contents, arguments) == CommandResult { stdout: table_text }
+  })
+}
+
+test "one block that started retired isn't the first loss" with scenarios {
+  arguments = "--initial-erases 654 -p dynamic"
+  table_text = """
+    57 dies, 2,052 blocks, erase limits from 654 to 1,326, starting at 654 erases with 1 block retired
+    26,256 logical pages, with 99.9% of the writes going to 5,251 of them
+
+    policy   first loss  tenth loss   writes  retired  life left  write amp  stopped at
+    dynamic     106,112     440,128  440,129       11      30.1%       1.27  tenth loss
+
+    """
+  with_tool(() => {
+    expect run_command("--out maps {arguments}") == CommandResult { stdout: table_text }
+  })
+}
+
+test "a drive that starts worn out has no loss, and one more erase is refused" with scenarios {
+  arguments = "--initial-erases 837 -p dynamic"
+  table_text = """
+    57 dies, 2,052 blocks, erase limits from 654 to 1,326, starting at 837 erases with 410 blocks retired
+    26,256 logical pages, with 99.9% of the writes going to 5,251 of them
+
+    policy   first loss  tenth loss  writes  retired  life left  write amp  stopped at
+    dynamic           -           -       0      410      14.3%          -  worn out
+
+    """
+  with_tool(() => {
+    expect run_command("--out maps {arguments}") == CommandResult { stdout: table_text }
+
+    refused = run_command("--out maps --initial-erases 838")
+    expect refused.exit_code == 2 and refused.stdout == ""
+    expect refused.stderr.contains("--initial-erases")
+  })
+}
+
+test "a used drive's map dates the replay's own losses, and shows every retired block"
     with scenarios {
   with_tool(() => {
-    used = "{small} --variation 100 --initial-erases 26 -p greedy"
-    row = words_of_row(run_command(used).stdout, "greedy")
-    expect row[1..4] == ["0", "0", "0"] and row[7..] == ["tenth", "loss"]
-    expect words_of_row(run_command("{used} --writes 9").stdout, "greedy")[1..4] == ["0", "0", "9"]
+    expect run_command("--out maps {five_dies} --hot-writes 90 --initial-erases 29").exit_code == 0
+
+    map = read_file("maps/greedy.svg") else panic("the map wasn't saved")
+    expect map.contains("13.6% left after 497 writes · first loss: 144 · tenth loss: 496 ·")
+    expect map.count("fill=\"#ff3b30\"") == 14 + 1  // The legend has one too.
   })
 }
 
