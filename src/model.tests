@@ -23,11 +23,14 @@ pub data Model {
   losses: List<Int> = [],
 }
 
-// Erases every block so many times, as a bench does before the host's first write.
+// Erases every block so many times, as a bench does before the host's first write. The blocks that
+// this retires aren't the replay's losses.
 pub fn Model.cycle(edit self, times: Int) {
   for _ in 0..times {
     for at in @in_state(:free) { @erase(at) }
   }
+
+  @losses.clear()
 }
 
 pub fn Model.fill(edit self) {

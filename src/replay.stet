@@ -67,6 +67,13 @@ pub fn Trial.run(self, leveling: Leveling) -> Outcome {
   claim @stops_at(result.ending, result.losses, result.writes)
   claim never uses Drive.write except [Trial.write_stream]
 
+  // The retired blocks are those that started so, and one more for each loss.
+  claim result.blocks.count(block => block.is_retired())
+    == @geometry.limits.count(limit => limit <= @geometry.initial_erases) + result.losses.size
+
+  // However worn the drive starts, no policy is judged by a tenth loss without taking a write.
+  claim if result.ending == :tenth_loss { result.writes > 0 }
+
   // Whatever the policy, the stream begins on the trial's blocks, with the trial's initial erases.
   claim before Trial.write_stream(_, start) {
     start.flash.limits == @geometry.limits and start.flash.is_cycled(@geometry.initial_erases)
