@@ -1,7 +1,7 @@
 # Notes
 
 ## Open questions
-- What should `--initial-erases N` do to a block whose limit is N or less? The ticket gives every block N erases, for any N below `--endurance`, but a weak block's limit is lower than that, and rules 1, 2 and 5 have to hold. For now the bench retires such a block at its limit, and it's a loss at 0 writes. So with ten of them, a replay without `--writes` stops at once. N is refused only if the blocks that are left can't hold the logical pages. The owner may prefer to refuse any N that retires a block, or to count only the replay's own losses.
+None.
 
 ## Rules that must always hold
 1. A block is retired exactly when its erase count reaches its limit.
@@ -15,6 +15,7 @@
 9. Every policy gets the trace's page writes in order, pass after pass, with none dropped or added.
 10. Every policy starts from the same used drive.
 11. `--initial-erases` never changes a block's limit.
+12. `first loss` and `tenth loss` count only blocks that were live when the replay began, and `retired` is those that started retired plus those that the replay lost.
 
 ## Other rules
 - Each policy is drawn as it is when it stops.

@@ -25,13 +25,21 @@ pub data Geometry {
     limits.size * pages_per_block <= max_pages,
     data_blocks <= survivors(limits, initial_erases)
 
+// Returns how many blocks the initial erases retire.
+pub fn Geometry.retired_at_start(self) -> Size {
+  claim result == @limits.count(limit => limit <= @initial_erases)
+
+  @limits.size - survivors(@limits, @initial_erases)
+}
+
 // A live block is free, open for writing, or closed. Ranking it as a victim is what closes it.
 // While the drive is working on a block, it's none of those, and is said to be in hand.
 pub type Drive {
   pub readonly flash: Flash,
-  pub readonly writes: Size = 0,         // pages that the host has written
-  pub readonly moves: Size = 0,          // pages that the drive has copied by itself
-  pub readonly losses: List<Size> = [],  // for each retired block, the writes before it was retired
+  pub readonly writes: Size = 0,  // pages that the host has written
+  pub readonly moves: Size = 0,   // pages that the drive has copied by itself
+  // for each block that it has retired, the writes before that
+  pub readonly losses: List<Size> = [],
   leveling: Leveling,
   data_blocks: Size,
   free: Ranking,  // free blocks, by wear
@@ -66,8 +74,11 @@ pub type Drive {
   claim if @open_for_host is some(id) { has_room(@flash, id) and @open_for_moves != id }
   claim if @open_for_moves is some(id) { has_room(@flash, id) }
 
-  // Each retired block has one loss, which is dated by the writes before it, and never changes.
-  claim @losses.size == @flash.retired.size
+  // Each block that it retires is one loss, which is dated by the writes before it, and never
+  // changes.
+  claim every method {
+    @losses.size - old @losses.size == @flash.retired.size - old @flash.retired.size
+  }
   claim every method { @adds_losses_to(old @losses, old @writes) }
 
   claim every method {
@@ -114,13 +125,12 @@ pub fn Drive.new(geometry: Geometry, leveling: Leveling) -> Drive {
   claim result.flash.pages.size() == geometry.data_blocks * geometry.pages_per_block
   claim result.flash.limits == geometry.limits and result.writes == 0
   claim result.flash.is_cycled(geometry.initial_erases)
-  claim every loss in result.losses { loss == 0 }
+  claim result.losses.is_empty() and result.flash.retired.size == geometry.retired_at_start()
 
   page_count = geometry.data_blocks * geometry.pages_per_block
   used = Flash(geometry.limits, geometry.pages_per_block, page_count, geometry.initial_erases)
   ids = used.ids
   var drive = Drive {
-    losses: List.filled(used.retired.size, 0),
     flash: used,
     leveling,
     data_blocks: geometry.data_blocks,

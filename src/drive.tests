@@ -31,7 +31,7 @@ fn Sample.pick_page(self, edit rng: random.Rng) -> Size {
   rng.below(1 + rng.below(1 + rng.below(@data_blocks * @pages_per_block)))
 }
 
-fn expect_the_rules(drive: Drive) {
+fn expect_the_rules(drive: Drive, retired_at_start: Int = 0) {
   var found = List<Id<Page>>()
   for id in drive.flash.live.ids() {
     block = drive.flash.live.at(id)
@@ -42,7 +42,7 @@ fn expect_the_rules(drive: Drive) {
 
   expect found.size == drive.flash.pages.size() and Set.of(found) == Set.of(drive.flash.pages.ids())
   expect drive.flash.retired.all((_, block) => block.erases == block.limit)
-  expect drive.losses.size == drive.flash.retired.size
+  expect retired_at_start + drive.losses.size == drive.flash.retired.size
 }
 
 test "the rules hold after every write, and after the drive wears out" (sample: Sample) {
@@ -69,9 +69,9 @@ test "a drive that begins with no live spare block holds its pages, but takes no
   limits: List<EraseLimit> = [2, 9, 1, 9, 3]
   geometry = Geometry { limits, pages_per_block: 2, data_blocks: 2, initial_erases: 3 }
   var drive = Drive(geometry, Leveling { policy: each(Policy.all), nominal: 5, gap: 5 })
-  expect not drive.write(0) and drive.losses == [0, 0, 0]
+  expect not drive.write(0) and drive.losses.is_empty()
   expect drive.flash.blocks().map(block => block.erases) == [2, 3, 1, 3, 3]
-  expect_the_rules(drive)
+  expect_the_rules(drive, retired_at_start: 3)
 }
 
 // Rewrites one page of a drive whose other pages never change, and returns each block's erases.

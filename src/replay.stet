@@ -1,6 +1,5 @@
 // Replays a workload on a drive of its own, under one policy.
 import ./drive { Drive, Geometry }
-import ./endurance { EraseLimit }
 import ./flash { Block }
 import ./policy { Leveling, Policy }
 import ./workload { Workload }
@@ -18,15 +17,19 @@ pub table Ending | text: Str {
 pub data Outcome {
   policy: Policy,
   blocks: List<Block>,
-  losses: List<Size>,  // for each retired block, the writes before it was retired
+  losses: List<Size>,  // for each block that the replay retired, the writes before that
   writes: Size,
   moves: Size,
   ending: Ending,
 }
 
+// Counts every retired block, whether it started so or the replay lost it.
+pub fn Outcome.retired(self) -> Size { @blocks.count(block => block.is_retired()) }
+
 // It lists a block for each limit, in order. A block counts as retired exactly when its erases have
-// reached its limit, and there's one loss for each such block.
-pub spec fn Outcome.accounts_for(self, limits: [EraseLimit]) -> Bool {
+// reached its limit. The retired blocks are those that started so, and one more for each loss.
+pub spec fn Outcome.accounts_for(self, geometry: Geometry) -> Bool {
+  limits = geometry.limits
   @blocks.size == limits.size
     and every number, block in @blocks {
       block.number == number
@@ -34,7 +37,7 @@ pub spec fn Outcome.accounts_for(self, limits: [EraseLimit]) -> Bool {
         and block.erases <= block.limit
         and block.is_retired() == (block.erases == limits[number])
     }
-    and @losses.size == @blocks.count(block => block.is_retired())
+    and @retired() == geometry.retired_at_start() + @losses.size
 }
 
 // The losses are in the order of their dates, and none is later than the last write.
@@ -42,9 +45,9 @@ spec fn are_in_order(losses: [Size], writes: Int) -> Bool {
   every at, loss in losses { loss <= writes and (at == 0 or losses[at - 1] <= loss) }
 }
 
-// The tenth loss came with the last write, or else the drive began with it and took no write.
+// The tenth loss came with the last write.
 spec fn has_just_lost_ten(losses: [Size], writes: Int) -> Bool {
-  losses.size >= 10 and losses[9] == max(writes - 1, 0)
+  losses.size >= 10 and losses[9] == writes - 1
 }
 
 // The stream went on until the trial's end, unless the drive wore out, and no further.
@@ -62,14 +65,10 @@ spec fn Trial.stops_at(self, ending: Ending, losses: [Size], writes: Int) -> Boo
 
 pub fn Trial.run(self, leveling: Leveling) -> Outcome {
   claim never panics except [drive.plus_one]
-  claim result.policy == leveling.policy and result.accounts_for(@geometry.limits)
+  claim result.policy == leveling.policy and result.accounts_for(@geometry)
   claim are_in_order(result.losses, result.writes)
   claim @stops_at(result.ending, result.losses, result.writes)
   claim never uses Drive.write except [Trial.write_stream]
-
-  // The retired blocks are those that started so, and one more for each loss.
-  claim result.blocks.count(block => block.is_retired())
-    == @geometry.limits.count(limit => limit <= @geometry.initial_erases) + result.losses.size
 
   // However worn the drive starts, no policy is judged by a tenth loss without taking a write.
   claim if result.ending == :tenth_loss { result.writes > 0 }
@@ -85,7 +84,7 @@ pub fn Trial.run(self, leveling: Leveling) -> Outcome {
 }
 
 fn outcome_of(device: Drive, chosen: Policy, ending: Ending) -> Outcome {
-  claim result.blocks == device.flash.blocks() and result.accounts_for(device.flash.limits)
+  claim result.blocks == device.flash.blocks() and result.retired() == device.flash.retired.size
   claim result.losses == device.losses
     and result.writes == device.writes
     and result.moves == device.moves
@@ -102,12 +101,12 @@ fn outcome_of(device: Drive, chosen: Policy, ending: Ending) -> Outcome {
 
 fn Trial.write_stream(self, edit device: Drive) -> Ending {
   proved require @workload.fits(device.flash.pages.size())
-  proved require device.writes == 0, every loss in device.losses { loss == 0 }
+  proved require device.writes == 0, device.losses.is_empty()
   claim never panics except [drive.plus_one]
   claim device.flash.limits == old device.flash.limits
   claim are_in_order(device.losses, device.writes)
     and @stops_at(result, device.losses, device.writes)
-  claim if result == :tenth_loss { (device.writes == 0) == (old device.losses.size >= 10) }
+  claim device.flash.retired.size == old device.flash.retired.size + device.losses.size
 
   // The drive gets a trace's page writes in order, pass after pass, and counts each that it takes.
   claim before Drive.write(target, page) {

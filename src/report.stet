@@ -45,7 +45,7 @@ pub fn rows(outcomes: [Outcome], load: Workload) -> List<List<Text>> {
     ]
     if pass_length is some(length) { row.push(passes(outcome.writes, length)) }
     row.append([
-      outcome.losses.size.with_commas(),
+      outcome.retired().with_commas(),
       percent(life_left(outcome.blocks), 1),
       amplification(outcome),
       outcome.ending.text,
@@ -69,7 +69,9 @@ pub fn describe_wafer(results: Study) -> Text {
   limits = "erase limits from {lowest.with_commas()} to {highest.with_commas()}"
   erases = results.trial.geometry.initial_erases
   start = if erases == 0 { "" } else { ", starting at {erases.with_noun("erase")}" }
-  "{dies}, {blocks} blocks, {limits}{start}"
+  retired = results.trial.geometry.retired_at_start()
+  missing = if retired == 0 { "" } else { " with {retired.with_noun("block")} retired" }
+  "{dies}, {blocks} blocks, {limits}{start}{missing}"
 }
 
 pub fn describe_workload(results: Study) -> Text {

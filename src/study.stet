@@ -80,7 +80,7 @@ pub fn Request.run(self) -> Study {
 
   claim if succeeds {
     every outcome in result.outcomes {
-      outcome.accounts_for(result.trial.geometry.limits)
+      outcome.accounts_for(result.trial.geometry)
         and fits_the_wafer(outcome.blocks, result.sites, @rating)
     }
   }

@@ -61,7 +61,7 @@ test "initial erases may retire every spare block, and no more" {
   // 14 of the 40 blocks are spare.
   expect limits[13] < limits[14]
   for outcome in Request { ..request, initial_erases: limits[13] }.run().outcomes {
-    expect outcome.losses == List.filled(14, 0)
+    expect outcome.losses.is_empty() and outcome.retired() == 14
     expect outcome.writes == 0 and outcome.ending == :worn_out
   }
 

@@ -26,5 +26,6 @@ done
 "$PROGRAM" --out maps --wafer 300 --die-width 10 --die-height 10 --blocks-per-die "$blocks" \
   --pages-per-block "$pages" --endurance 1000000000 --initial-erases 999999999 --spare 80 \
   --writes 1000 > table
-grep -q 'to 1,000,000,000, starting at 999,999,999 erases$' table
-[ "$(grep -c '^[a-z]*  *0  *0  *1,000 .*end of stream$' table)" = 4 ]
+retired=$(awk '$1 == "greedy" { print $5 }' table)
+grep -q "to 1,000,000,000, starting at 999,999,999 erases with $retired blocks retired$" table
+[ "$(grep -c "^[a-z]*  *-  *-  *1,000  *$retired .*end of stream$" table)" = 4 ]
