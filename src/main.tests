@@ -529,3 +529,14 @@ test "the help describes the initial erases" with scenarios {
     expect run_command("--help").stdout.contains("--initial-erases N")
   })
 }
+
+test "maps from two runs in one folder each say which drive they show" with scenarios {
+  with_tool(() => {
+    unworn = run_command(small).stdout
+    used = run_command("{small} --initial-erases 12 --hot-writes 90 -p aware").stdout
+    for (name, printed) in [("greedy", unworn), ("aware", used)] {
+      map = read_file("maps/{name}.svg") else panic("the map wasn't saved")
+      for line in printed.lines()[..2] { expect map.contains(">{line}</text>") }
+    }
+  })
+}
