@@ -1,5 +1,6 @@
 import ./drive { Geometry }
-import ./endurance { Endurance }
+import ./endurance { Endurance, EraseLimit }
+import ./flash { PagesPerBlock }
 import ./painter
 import ./policy { Policy }
 import ./process { Site }
@@ -7,7 +8,7 @@ import ./recording { Recording }
 import ./replay { Trial }
 import ./span { Span }
 import ./wafer { Hundredths, Wafer }
-import ./workload { Mix }
+import ./workload { Mix, Workload }
 
 // Two dies side by side, with two blocks each. A millimeter is 8 pixels in a map of its own.
 fn two_dies() -> Study {
@@ -213,6 +214,78 @@ test "a used drive's description gets a line of its own, and the comparison make
   expect between(svg, `<text x="40" y="`, "\"") == ["44", "68", "86"]
   expect svg.contains("translate(40 108)") and svg.contains("translate(40 358)")
   expect svg.contains("viewBox=\"0 0 1260 1258\"")
+}
+
+// The numbers that make a picture's descriptions long or short.
+data Numbers {
+  limits: [EraseLimit; 4],
+  erases: Size,
+  pages_per_block: PagesPerBlock,
+  trace_lines: u8,  // With 0, the workload is a mix.
+  writes: Size,
+}
+
+fn Numbers.study(self) -> Study {
+  base = four_policies()
+  geometry = Geometry {
+    limits: copy @limits[..],
+    pages_per_block: @pages_per_block,
+    data_blocks: 1,
+    initial_erases: @erases % (@limits.max() else panic("there are four")),
+  }
+
+  spans = List.filled(@trace_lines, Span { first: 0, end: @pages_per_block })
+  load: Workload = if Recording.of(spans) is some(recorded) {
+    :recorded(recorded)
+  } else {
+    :mixed(Mix { hot_pages: @pages_per_block, cold_pages: 0, hot_writes: 100, seed: 1 })
+  }
+
+  outcomes = base.outcomes.map(outcome => {
+    Outcome { ..outcome, losses: List.filled(10, @writes), writes: @writes }
+  })
+
+  Study { ..base, trial: Trial { geometry, workload: load, length: none }, outcomes }
+}
+
+fn expect_clear_descriptions(results: Study) {
+  printed = report.text(results)
+  (wafer_line, workload_line) = (printed.lines()[0], printed.lines()[1])
+  for figure in all(results) {
+    svg = figure.svg.xml()
+    lines = subtitles_of(svg)
+    match figure.file_name {
+      "comparison.svg" => expect lines.join(" · ") == "{wafer_line} · {workload_line}"
+      "limits.svg" => expect lines.join("") == wafer_line
+      else => expect lines.has(wafer_line) and lines.has(workload_line)
+    }
+
+    picture = painter.layout_of(svg)
+    for extent in picture.extents { expect 0.0 <= extent.top and extent.bottom <= picture.height }
+    for line in lines {
+      place = picture.extents.first_where(extent => extent.text == line) else panic("it's drawn")
+      expect 0.0 <= place.left and place.right <= picture.width
+      expect picture.extents.filter(extent => extent.overlaps(place)) == [place]
+    }
+  }
+}
+
+test "every picture says which drive it shows, in whole lines that nothing covers" (
+  numbers: Numbers,
+) {
+  expect_clear_descriptions(numbers.study())
+}
+
+test "the descriptions are whole with an endurance of a billion, and the longest counts" {
+  longest = Numbers {
+    limits: [999_999_999, 999_999_999, 999_999_999, 1_000_000_000],
+    erases: each(0, 999_999_999),
+    pages_per_block: 1_000_000_000,
+    trace_lines: each(0, 255),
+    writes: each(0, 1 << 55),
+  }
+
+  expect_clear_descriptions(longest.study())
 }
 
 // Four square dies in the middle of a 200 mm wafer, whose blocks are unworn unless they're retired.
