@@ -38,6 +38,7 @@ None.
 - A replay of a trace begins again after the last line, and may stop within a line. Its passes are rounded down to two places.
 - A retired block that's under 16 pixels wide or high also gets a red mark of 3 pixels, over any label or outline. When there are many, the marks shrink to cover about 1% of the wafer.
 - With initial erases, the comparison describes the wafer and the workload on two lines, where it otherwise joins them in one.
+- In every picture, the lines on the wafer and the workload are whole, and clear of the wafer and of other text. A picture grows to the right if a line under its title needs the room.
 - The table is printed before the maps are saved. If it can't be, as into a closed pipe, no map is saved.
 - A map replaces a file of the same name. Other files in the folder are left alone, including maps of policies that this run didn't compare.
 - Lengths and the percentages of blocks, pages and writes have up to two decimal places. So that the arithmetic is exact, a length is at most 10,000 mm, an endurance at most a billion, and a wafer has at most 4,294,967,295 pages.

@@ -89,7 +89,7 @@ fn table_of(rows: [List<Text>]) -> Html {
 
 fn limits_figure(results: Study) -> Html {
   subtitle = report.describe_wafer(results)
-  single_map(results, "Erase limits", subtitle, limits_shading(results), limits_legend(results))
+  single_map(results, "Erase limits", [subtitle], limits_shading(results), limits_legend(results))
 }
 
 // The colors span the limits on this wafer, and a die's label is its mean.
@@ -117,8 +117,12 @@ fn limits_legend(results: Study) -> Html {
 fn life_figure(results: Study, outcome: Outcome) -> Html {
   title = "Remaining life under {outcome.policy.name}: {outcome.policy.summary}"
   losses = "first loss: {report.loss(outcome, 1)} · tenth loss: {report.loss(outcome, 10)}"
-  subtitle = "{state(outcome)} · {losses} · stopped at: {outcome.ending.text}"
-  single_map(results, title, subtitle, life_shading(results, outcome), life_legend())
+  subtitles: List<Text> = [
+    "{state(outcome)} · {losses} · stopped at: {outcome.ending.text}",
+    report.describe_wafer(results),
+    report.describe_workload(results),
+  ]
+  single_map(results, title, subtitles, life_shading(results, outcome), life_legend())
 }
 
 fn state(outcome: Outcome) -> Text {
@@ -174,9 +178,11 @@ fn legend(scale: Scale, caption: Str, low: Str, high: Str) -> Html {
     """
 }
 
-fn single_map(results: Study, title: Str, subtitle: Str, shading: Shading, key: Html) -> Html {
+fn single_map(results: Study, title: Str, subtitles: [Text], shading: Shading, key: Html) -> Html {
   map = wafer_map.draw(results.layout, results.sites, shading, 720.0)
-  document(800, 900, title, [subtitle], "{moved(400, 455, map)}{moved(40, 845, key)}")
+  top = 77 + subtitle_height * subtitles.size
+  content: Html = "{moved(400, top + 360, map)}{moved(40, top + 750, key)}"
+  document(800, top + 805, title, subtitles, content)
 }
 
 fn moved(x: Int, y: Int, content: Html) -> Html {
@@ -185,7 +191,16 @@ fn moved(x: Int, y: Int, content: Html) -> Html {
 
 const subtitle_height = 18
 
-fn document(width: Int, height: Int, title: Str, subtitles: [Text], content: Html) -> Html {
+// On average, a subtitle's characters are narrower than this, even in a wide fallback font.
+const subtitle_char_width = 7
+
+// The picture is wider than `min_width` if a subtitle needs the room.
+fn document(min_width: Int, height: Int, title: Str, subtitles: [Text], content: Html) -> Html {
+  var width = min_width
+  for line in subtitles {
+    width = max(width, 40 + subtitle_char_width * line.char_count())
+  }
+
   lines: List<Html> = List.filled_by(subtitles.size, at => {
     y = 68 + subtitle_height * at
     "<text x=\"40\" y=\"{y}\" font-size=\"13\" fill=\"#566070\">{subtitles[at]}</text>\n"
