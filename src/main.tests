@@ -282,6 +282,19 @@ test "a trace that can't be replayed is refused, with the reason" with scenarios
   })
 }
 
+test "a comment that holds a CR is refused, since writes may follow it" with scenarios {
+  (contents, number) = each(
+    ("W,0,4096\n# h\rW,4096,4096\rW,8192,4096\r", 2),
+    ("# op,offset,length\rW,0,4096\nW,4096,4096\n", 1),
+  )
+  with_tool(() => {
+    refused = run_with_trace(contents, "--writes 10")
+    expect refused.exit_code == 2 and refused.stdout == ""
+    expect refused.stderr.contains("line {number} ") and refused.stderr.contains("CR")
+    expect read_file("maps/comparison.svg") is none
+  })
+}
+
 test "with a trace, a drive needs no hot or cold pages" with scenarios {
   one_page = "--wafer 40 --blocks-per-die 4 --pages-per-block 1 --spare 75 --writes 3"
   with_tool(() => {
