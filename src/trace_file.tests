@@ -72,3 +72,30 @@ test "any bytes are either read or refused at one of their lines" (contents: Lis
     expect 1 <= malformed.number <= contents.count(byte => byte == '\n') + 1
   }
 }
+
+table Line | text: Str {
+  write    | "W,20,5"
+  read     | "R,0,1"
+  comment  | "# a, b, c"
+  indented | "  #"
+  blank    | ""
+}
+
+table Ending | text: Str {
+  lf         | "\n"
+  crlf       | "\r\n"
+  cr         | "\r"
+  cr_crlf    | "\r\r\n"
+}
+
+type Lines = List<(Line, Ending)> where it.size <= 6
+
+test "however its lines end, a trace is refused or every write in it is used" (lines: Lines) {
+  contents = lines.map(((line, ending)) => "{line.text}{ending.text}").join("")
+  found = writes_in(contents, 10) catch _ {
+    expect lines.any(((_, ending)) => ending is :cr | :cr_crlf)
+    return
+  }
+
+  expect found.size == lines.count(((line, _)) => line == :write)
+}
