@@ -16,6 +16,7 @@ None.
 10. Every policy starts from the same used drive.
 11. `--initial-erases` never changes a block's limit.
 12. `first loss` and `tenth loss` count only blocks that were live when the replay began, and `retired` is those that started retired plus those that the replay lost.
+13. A trace is never replayed with a write hidden by a line ending: it's refused, or every write in it is used.
 
 ## Other rules
 - Each policy is drawn as it is when it stops.
@@ -32,7 +33,7 @@ None.
 - Under `static` and `aware`, a block that was just collected takes over the data of the least worn closed block (of those, the one with the most valid pages), if that has any and their wear differs by more than the gap. It's then closed, full or not, and the other is erased.
 - A loss is dated by the number of host writes that were finished before it. One write can lose several blocks, so a replay that stops at the tenth loss may have retired more.
 - The numbers of data blocks and of hot pages are rounded down. A drive with no data block or fewer than three spare ones is refused, and so, without a trace, are writes for hot or cold pages when there are none.
-- A trace's line has exactly three fields. Only spaces may stand around them or before a `#`, so a tab there is malformed, but a line of any white space is blank. A comment may hold any bytes, a number may have leading zeros, and a UTF-8 byte-order mark at the start of the file is skipped.
+- A trace's line has exactly three fields. Only spaces may stand around them or before a `#`, so a tab there is malformed, but a line of any white space is blank. A comment may hold any bytes but a CR that isn't part of a CRLF ending, even at the very end of the file. A number may have leading zeros, and a UTF-8 byte-order mark at the start of the file is skipped.
 - The limit of 10^15 is on the offset and on the length, and not on their sum.
 - The distinct pages that a trace writes become the lowest logical pages, in order of address, with no gaps. The whole trace is read and has to fit the drive, however few writes `--writes` asks for.
 - A replay of a trace begins again after the last line, and may stop within a line. Its passes are rounded down to two places.

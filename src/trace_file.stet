@@ -7,6 +7,7 @@ pub table Flaw | message: LogLine {
   op           | "the op has to be W, Write, R or Read"
   offset       | "the offset has to be plain digits, from 0 to 10^15"
   length       | "the length has to be plain digits, from 0 to 10^15"
+  comment      | "a comment can't hold a CR, so end each line with LF or CRLF"
 }
 
 pub data MalformedLine { number: Int, flaw: Flaw }
@@ -31,7 +32,12 @@ fn writes_in(contents: [u8], page_size: PageSize) -> List<Span> {
 
 // Returns none if the line writes nothing.
 fn parse_line(line: [u8], page_size: PageSize) -> Span? {
-  if line.trim().is_empty() or line.trim_chars(" ").starts_with("#") { return none }
+  if line.trim().is_empty() { return none }
+  if line.trim_chars(" ").starts_with("#") {
+    // A CR may have been meant to end the line, and then writes could follow it.
+    if line.has('\r') { fail Flaw.comment }
+    return none
+  }
 
   fields = line.split(',').map(field => field.trim_chars(" "))
   [op, offset_digits, length_digits] = fields else fail Flaw.fields

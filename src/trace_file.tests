@@ -22,6 +22,14 @@ test "blank lines, comments and writes of no bytes do nothing" {
   expect pages_in("") == ""
 }
 
+test "a comment may hold any byte but a CR, which needs an LF after it" {
+  others = List.filled_by(256, byte => u8(byte)).filter(byte => byte is not '\r' | '\n')
+  expect pages_in(concat(["#", others, "\r\nW,70,1"])) == "7..8"
+  expect pages_in("W,70,1\n# the end\r") fails MalformedLine { number: 2, flaw: :comment }
+}
+
+test "a blank line may hold a CR" { expect pages_in("\r \r\r\nW,70,1\n\r") == "7..8" }
+
 test "a number can be 10^15, and can have leading zeros" {
   expect pages_in("W,1000000000000000,1000000000000000", page_size: 1)
     == "1000000000000000..2000000000000000"
@@ -54,6 +62,8 @@ table Mistake  | line: Str                  | flaw: Flaw {
   long_read    | "R,0,1000000000000001"     | :length
   past_64_bits | "W,0,18446744073709551617" | :length
   late_comment | "W,0,1 # one byte"         | :length
+  hidden_write | "# h\rW,0,1"               | :comment
+  two_returns  | "  # h\r\r"                | :comment
 }
 
 test "the first malformed line is named, counting every line" {
