@@ -4,10 +4,52 @@ import ./endurance { Endurance }
 import ./study { Request }
 import ./wafer { Wafer }
 
+// Four dies of 16 blocks, which wear out quickly.
+const small = "--wafer 66 --blocks-per-die 16 --pages-per-block 4 --endurance 40 --spare 40"
+
+// Its 50 blocks have limits from 29 to 47.
+const five_dies = "--wafer 75 --blocks-per-die 10 --pages-per-block 4 --spare 40 --endurance 40"
+
+// A drive with four logical pages, and a trace that writes all of them.
+const eight_blocks = "--wafer 40 --blocks-per-die 8 --pages-per-block 1 --spare 50 --variation 0"
+const every_page = "w,12288,4096\nw,0,16384\nw,4096,1\n"
+
+const picture_names: List<Text> = [
+  "comparison.svg", "limits.svg", "greedy.svg", "dynamic.svg", "static.svg", "aware.svg",
+]
+
 fn with_tool(scene: fn()) { scenarios.run(main, autostart: false, scene) }
 
-// Four dies of 16 blocks, which wear out quickly.
-const small = "-o maps --wafer 66 --blocks-per-die 16 --pages-per-block 4 --endurance 40 --spare 40"
+// Runs the tool with the folder `maps`. `trace` is the contents of a trace for it to replay.
+fn run(arguments: Str, trace: Str? = none) -> CommandResult {
+  contents = trace else return run_command("-o maps {arguments}")
+  write_file("day.csv", contents)
+  run_command("-o maps --trace day.csv {arguments}")
+}
+
+// Returns what's printed by a run that has to succeed, on a machine of its own.
+fn output_of(arguments: Str, trace: Str? = none) -> Text {
+  var ran = CommandResult {}
+  with_tool(() => { ran = run(arguments, trace) })
+  expect ran.exit_code == 0 and ran.stderr == ""
+  ran.stdout
+}
+
+// Returns the message of a run that has to be refused, and so has to print and save nothing.
+fn refusal_of(arguments: Str, trace: Str? = none) -> Text {
+  var ran = CommandResult {}
+  with_tool(() => {
+    ran = run(arguments, trace)
+    for name in picture_names { expect read_file("maps/{name}") is none }
+  })
+
+  expect ran.exit_code == 2 and ran.stdout == ""
+  ran.stderr
+}
+
+fn saved(name: Str) -> Text {
+  read_file("maps/{name}") else panic("the picture wasn't saved")
+}
 
 fn words_of_row(output: Str, policy: Str) -> List<Text> {
   row = output.lines().first_where(line => line.starts_with(policy)) else panic("it has no row")
@@ -18,37 +60,28 @@ fn words_of_row(output: Str, policy: Str) -> List<Text> {
 // After 18 writes the 23 free blocks are down to the reserve of 5. It takes four losses to
 // lower the reserve by one, so each later write loses four blocks.
 test "the table dates the first and the tenth loss" with scenarios {
-  with_tool(() => {
-    one_page =
-      "-o maps --wafer 40 --blocks-per-die 24 --pages-per-block 1 --spare 95 --hot-writes 0"
-    expect run_command("{one_page} --endurance 1 --variation 0 -p greedy") == CommandResult {
-      stdout: """
-        1 die, 24 blocks, erase limits from 1 to 1
-        1 logical page, with 0% of the writes going to 0 of them
+  one_page = "--wafer 40 --blocks-per-die 24 --pages-per-block 1 --spare 95 --hot-writes 0"
+  expect output_of("{one_page} --endurance 1 --variation 0 -p greedy") == """
+    1 die, 24 blocks, erase limits from 1 to 1
+    1 logical page, with 0% of the writes going to 0 of them
 
-        policy  first loss  tenth loss  writes  retired  life left  write amp  stopped at
-        greedy          18          20      21       12      50.0%       1.00  tenth loss
+    policy  first loss  tenth loss  writes  retired  life left  write amp  stopped at
+    greedy          18          20      21       12      50.0%       1.00  tenth loss
 
-        """,
-    }
-  })
+    """
 }
 
 test "a loss that didn't happen is a dash" with scenarios {
-  with_tool(() => {
-    expect words_of_row(run_command("{small} --writes 0").stdout, "aware")
-      == ["aware", "-", "-", "0", "0", "100.0%", "-", "end", "of", "stream"]
-  })
+  expect words_of_row(output_of("{small} --writes 0"), "aware")
+    == ["aware", "-", "-", "0", "0", "100.0%", "-", "end", "of", "stream"]
 }
 
 test "a policy's results don't depend on which others are compared" with scenarios {
-  with_tool(() => {
-    all = run_command(small).stdout
-    some_of_them = run_command("{small} -p aware -p greedy -p aware").stdout
-    expect some_of_them.lines()[4..].map(line => line.cut(' ').0) == ["aware", "greedy"]
-    expect words_of_row(some_of_them, "aware") == words_of_row(all, "aware")
-    expect words_of_row(some_of_them, "greedy") == words_of_row(all, "greedy")
-  })
+  all = output_of(small)
+  some_of_them = output_of("{small} -p aware -p greedy -p aware")
+  expect some_of_them.lines()[4..].map(line => line.cut(' ').0) == ["aware", "greedy"]
+  expect words_of_row(some_of_them, "aware") == words_of_row(all, "aware")
+  expect words_of_row(some_of_them, "greedy") == words_of_row(all, "greedy")
 }
 
 test "each option changes the results" with scenarios {
@@ -63,17 +96,12 @@ test "each option changes the results" with scenarios {
     "--workload-seed 2",
     "--wear-gap 50",
   )
-  with_tool(() => {
-    changed = run_command("{small} -p static {option}")
-    expect changed.exit_code == 0 and changed != run_command("{small} -p static")
-  })
+  expect output_of("{small} -p static {option}") != output_of("{small} -p static")
 }
 
 test "limits stay between the minimum and the maximum" with scenarios {
-  with_tool(() => {
-    output = run_command("{small} --variation 100 --min-endurance 38 --max-endurance 43").stdout
-    expect output.starts_with("4 dies, 64 blocks, erase limits from 38 to 43\n")
-  })
+  output = output_of("{small} --variation 100 --min-endurance 38 --max-endurance 43")
+  expect output.starts_with("4 dies, 64 blocks, erase limits from 38 to 43\n")
 }
 
 table Mistake    | arguments: Str         | message: Str {
@@ -95,18 +123,13 @@ table Mistake    | arguments: Str         | message: Str {
 
 test "impossible options are refused, with the reason" with scenarios {
   mistake = each(Mistake.all)
-  with_tool(() => {
-    refused = run_command("-o maps {mistake.arguments}")
-    expect refused.exit_code == 2 and refused.stdout == ""
-    expect refused.stderr.contains(mistake.message)
-    expect read_file("maps/greedy.svg") is none
-  })
+  expect refusal_of(mistake.arguments).contains(mistake.message)
 }
 
 test "each policy that's compared gets a map, which agrees with the table" with scenarios {
   with_tool(() => {
-    row = words_of_row(run_command("{small} -p static").stdout, "static")
-    map = read_file("maps/static.svg") else panic("the map wasn't saved")
+    row = words_of_row(run("{small} -p static").stdout, "static")
+    map = saved("static.svg")
     expect map.contains(
       "{row[5]} left after {row[3]} writes · first loss: {row[1]} · tenth loss: {row[2]}"
     )
@@ -130,17 +153,14 @@ test "it prints the study's table, and saves each of its figures under its own n
 
   results = request.run()
   expected = figures.all(results)
-  expect expected.map(figure => figure.file_name).join(" ")
-    == "comparison.svg limits.svg greedy.svg dynamic.svg static.svg aware.svg"
+  expect expected.map(figure => figure.file_name) == picture_names
 
   with_tool(() => {
     write_file("maps/static.svg", "a map from an earlier run")
     write_file("maps/notes.txt", "keep me")
-    expect run_command("{small} --die-height 15 --variation 100")
+    expect run("{small} --die-height 15 --variation 100")
       == CommandResult { stdout: report.text(results) }
-    for figure in expected {
-      expect read_file("maps/{figure.file_name}") == figure.svg.xml()
-    }
+    for figure in expected { expect saved(figure.file_name) == figure.svg.xml() }
 
     expect read_file("maps/notes.txt") == "keep me"
   })
@@ -149,15 +169,10 @@ test "it prints the study's table, and saves each of its figures under its own n
 test "if the maps can't be saved, it says so, and still prints the table" with scenarios {
   with_tool(() => {
     write_file("maps", "not a folder")
-    failed = run_command(small)
+    failed = run(small)
     expect failed.exit_code == 3 and failed.stderr.contains("maps")
     expect failed.stdout.contains("tenth loss")
   })
-}
-
-fn run_with_trace(contents: Str, arguments: Str) -> CommandResult {
-  write_file("day.csv", contents)
-  run_command("--out maps --trace day.csv {arguments}")
 }
 
 test "a trace is replayed until --writes, which may stop within a line" with scenarios {
@@ -172,8 +187,7 @@ test "a trace is replayed until --writes, which may stop within a line" with sce
     W,1000000000000000,1
 
     """
-  arguments = "--writes 20 -p greedy"
-  table_text = """
+  expect output_of("--writes 20 -p greedy", trace: contents) == """
     57 dies, 2,052 blocks, erase limits from 654 to 1,326
     26,256 logical pages, with a trace of 7 page writes going to 6 of them
 
@@ -181,9 +195,6 @@ test "a trace is replayed until --writes, which may stop within a line" with sce
     greedy           -           -      20    2.85        0     100.0%       1.00  end of stream
 
     """
-  with_tool(() => {
-    expect run_with_trace(contents, arguments) == CommandResult { stdout: table_text }
-  })
 }
 
 test "each policy replays a trace until its tenth loss" with scenarios {
@@ -205,7 +216,7 @@ test "each policy replays a trace until its tenth loss" with scenarios {
 
     """
   arguments = "--wafer 75 --blocks-per-die 10 --pages-per-block 4 --endurance 12 --spare 40"
-  table_text = """
+  expect output_of(arguments, trace: contents) == """
     5 dies, 50 blocks, erase limits from 9 to 14
     120 logical pages, with a trace of 83 page writes going to 77 of them
 
@@ -216,15 +227,11 @@ test "each policy replays a trace until its tenth loss" with scenarios {
     aware         1,116       1,140   1,141   13.74       10       9.4%       1.83  tenth loss
 
     """
-  with_tool(() => {
-    expect run_with_trace(contents, arguments) == CommandResult { stdout: table_text }
-  })
 }
 
 test "a trace of one page write, with its own page size" with scenarios {
   contents = "  # one page\r\n  \r\nRead,0,99999\r\n wRITE , 20480 , 12288 "
-  arguments = "--page-size 16384 --writes 1234 -p aware -p dynamic"
-  table_text = """
+  expect output_of("--page-size 16384 --writes 1234 -p aware -p dynamic", trace: contents) == """
     57 dies, 2,052 blocks, erase limits from 654 to 1,326
     26,256 logical pages, with a trace of 1 page write going to 1 of them
 
@@ -233,16 +240,10 @@ test "a trace of one page write, with its own page size" with scenarios {
     dynamic           -           -   1,234  1,234.00        0     100.0%       1.00  end of stream
 
     """
-  with_tool(() => {
-    expect run_with_trace(contents, arguments) == CommandResult { stdout: table_text }
-  })
 }
 
 test "a trace can write every logical page, until the drive is worn out" with scenarios {
-  contents = "w,12288,4096\nw,0,16384\nw,4096,1\n"
-  arguments = "--wafer 40 --blocks-per-die 8 --pages-per-block 1 --spare 50 "
-    + "--endurance 3 --variation 0 --writes 1000"
-  table_text = """
+  expect output_of("{eight_blocks} --endurance 3 --writes 1000", trace: every_page) == """
     1 die, 8 blocks, erase limits from 3 to 3
     4 logical pages, with a trace of 6 page writes going to 4 of them
 
@@ -253,9 +254,6 @@ test "a trace can write every logical page, until the drive is worn out" with sc
     aware             8           -       9    1.50        3      37.5%       1.67  worn out
 
     """
-  with_tool(() => {
-    expect run_with_trace(contents, arguments) == CommandResult { stdout: table_text }
-  })
 }
 
 table BadTrace   | contents: Str                         | arguments: Str           | message: Str {
@@ -274,12 +272,7 @@ table BadTrace   | contents: Str                         | arguments: Str       
 
 test "a trace that can't be replayed is refused, with the reason" with scenarios {
   bad = each(BadTrace.all)
-  with_tool(() => {
-    refused = run_with_trace(bad.contents, bad.arguments)
-    expect refused.exit_code == 2 and refused.stdout == ""
-    expect refused.stderr.contains(bad.message)
-    expect read_file("maps/comparison.svg") is none
-  })
+  expect refusal_of(bad.arguments, trace: bad.contents).contains(bad.message)
 }
 
 test "a comment that holds a CR is refused, since writes may follow it" with scenarios {
@@ -287,21 +280,15 @@ test "a comment that holds a CR is refused, since writes may follow it" with sce
     ("W,0,4096\n# h\rW,4096,4096\rW,8192,4096\r", 2),
     ("# op,offset,length\rW,0,4096\nW,4096,4096\n", 1),
   )
-  with_tool(() => {
-    refused = run_with_trace(contents, "--writes 10")
-    expect refused.exit_code == 2 and refused.stdout == ""
-    expect refused.stderr.contains("line {number} ") and refused.stderr.contains("CR")
-    expect read_file("maps/comparison.svg") is none
-  })
+  message = refusal_of("--writes 10", trace: contents)
+  expect message.contains("line {number} ") and message.contains("CR")
 }
 
 test "with a trace, a drive needs no hot or cold pages" with scenarios {
   one_page = "--wafer 40 --blocks-per-die 4 --pages-per-block 1 --spare 75 --writes 3"
-  with_tool(() => {
-    expect run_command("-o maps {one_page}").stderr.contains("no hot page")
-    expect run_with_trace("W,7,1000", "{one_page} --page-size 1000000000").stdout.lines()[1]
-      == "1 logical page, with a trace of 1 page write going to 1 of them"
-  })
+  expect refusal_of(one_page).contains("no hot page")
+  expect output_of("{one_page} --page-size 1000000000", trace: "W,7,1000").lines()[1]
+    == "1 logical page, with a trace of 1 page write going to 1 of them"
 }
 
 test "the help describes a trace" with scenarios {
@@ -314,8 +301,7 @@ test "the help describes a trace" with scenarios {
 }
 
 test "initial erases count in the life that's left, and aren't writes" with scenarios {
-  arguments = "--initial-erases 300 --writes 0 -p greedy"
-  table_text = """
+  expect output_of("--initial-erases 300 --writes 0 -p greedy") == """
     57 dies, 2,052 blocks, erase limits from 654 to 1,326, starting at 300 erases
     26,256 logical pages, with 99.9% of the writes going to 5,251 of them
 
@@ -323,16 +309,10 @@ test "initial erases count in the life that's left, and aren't writes" with scen
     greedy           -           -       0        0      68.8%          -  end of stream
 
     """
-  with_tool(() => {
-    expect run_command("--out maps {arguments}") == CommandResult { stdout: table_text }
-  })
 }
 
-const five_dies = "--wafer 75 --blocks-per-die 10 --pages-per-block 4 --spare 40 --endurance 40"
-
 test "each policy runs from a used drive until its tenth loss" with scenarios {
-  arguments = "{five_dies} --hot-writes 90 --initial-erases 15"
-  table_text = """
+  expect output_of("{five_dies} --hot-writes 90 --initial-erases 15") == """
     5 dies, 50 blocks, erase limits from 29 to 47, starting at 15 erases
     120 logical pages, with 90% of the writes going to 24 of them
 
@@ -343,14 +323,10 @@ test "each policy runs from a used drive until its tenth loss" with scenarios {
     aware         2,536       2,640   2,641       12       2.8%       1.60  tenth loss
 
     """
-  with_tool(() => {
-    expect run_command("--out maps {arguments}") == CommandResult { stdout: table_text }
-  })
 }
 
 test "with no initial erases, the first line doesn't mention them" with scenarios {
-  arguments = "{five_dies} --hot-writes 90 --initial-erases 0"
-  table_text = """
+  expect output_of("{five_dies} --hot-writes 90 --initial-erases 0") == """
     5 dies, 50 blocks, erase limits from 29 to 47
     120 logical pages, with 90% of the writes going to 24 of them
 
@@ -361,14 +337,11 @@ test "with no initial erases, the first line doesn't mention them" with scenario
     aware         4,364       4,468   4,468       15       2.8%       1.59  worn out
 
     """
-  with_tool(() => {
-    expect run_command("--out maps {arguments}") == CommandResult { stdout: table_text }
-  })
 }
 
 test "aware sees a weaker block as more worn from the start" with scenarios {
   arguments = "--endurance 3000 --initial-erases 1200 --writes 20000 -p static -p aware"
-  table_text = """
+  expect output_of(arguments) == """
     57 dies, 2,052 blocks, erase limits from 1,960 to 3,979, starting at 1,200 erases
     26,256 logical pages, with 99.9% of the writes going to 5,251 of them
 
@@ -377,17 +350,11 @@ test "aware sees a weaker block as more worn from the start" with scenarios {
     aware            -           -  20,000        0      58.3%       1.87  end of stream
 
     """
-  with_tool(() => {
-    expect run_command("--out maps {arguments}") == CommandResult { stdout: table_text }
-  })
 }
-
-const eight_blocks = "--wafer 40 --blocks-per-die 8 --pages-per-block 1 --spare 50 --variation 0"
-const every_page = "w,12288,4096\nw,0,16384\nw,4096,1\n"
 
 test "a trace is replayed on a drive that has had one erase" with scenarios {
   arguments = "{eight_blocks} --endurance 3 --writes 1000 --initial-erases 1"
-  table_text = """
+  expect output_of(arguments, trace: every_page) == """
     1 die, 8 blocks, erase limits from 3 to 3, starting at 1 erase
     4 logical pages, with a trace of 6 page writes going to 4 of them
 
@@ -398,14 +365,11 @@ test "a trace is replayed on a drive that has had one erase" with scenarios {
     aware             4           -       7    1.16        3      20.8%       1.57  worn out
 
     """
-  with_tool(() => {
-    expect run_with_trace(every_page, arguments) == CommandResult { stdout: table_text }
-  })
 }
 
 test "the initial erases may be one less than the endurance" with scenarios {
   arguments = "{eight_blocks} --endurance 3 --writes 1000 --initial-erases 2 -p dynamic"
-  table_text = """
+  expect output_of(arguments, trace: every_page) == """
     1 die, 8 blocks, erase limits from 3 to 3, starting at 2 erases
     4 logical pages, with a trace of 6 page writes going to 4 of them
 
@@ -413,14 +377,10 @@ test "the initial erases may be one less than the endurance" with scenarios {
     dynamic           2           -       3    0.50        3      20.8%       1.00  worn out
 
     """
-  with_tool(() => {
-    expect run_with_trace(every_page, arguments) == CommandResult { stdout: table_text }
-  })
 }
 
 test "a well-used drive is compared by the blocks that each replay loses" with scenarios {
-  arguments = "--initial-erases 800"
-  table_text = """
+  expect output_of("--initial-erases 800") == """
     57 dies, 2,052 blocks, erase limits from 654 to 1,326, starting at 800 erases with 303 blocks retired
     26,256 logical pages, with 99.9% of the writes going to 5,251 of them
 
@@ -431,14 +391,10 @@ test "a well-used drive is compared by the blocks that each replay loses" with s
     aware         5,104      51,888  51,889      313      16.7%       4.29  tenth loss
 
     """
-  with_tool(() => {
-    expect run_command("--out maps {arguments}") == CommandResult { stdout: table_text }
-  })
 }
 
 test "the retired column also counts the blocks that started retired" with scenarios {
-  arguments = "{five_dies} --hot-writes 90 --initial-erases 29"
-  table_text = """
+  expect output_of("{five_dies} --hot-writes 90 --initial-erases 29") == """
     5 dies, 50 blocks, erase limits from 29 to 47, starting at 29 erases with 2 blocks retired
     120 logical pages, with 90% of the writes going to 24 of them
 
@@ -449,15 +405,12 @@ test "the retired column also counts the blocks that started retired" with scena
     aware           460         896     897       12       3.6%       1.63  tenth loss
 
     """
-  with_tool(() => {
-    expect run_command("--out maps {arguments}") == CommandResult { stdout: table_text }
-  })
 }
 
 test "ten blocks that started retired are no loss, with a trace and --writes" with scenarios {
   contents = "# op,offset,length\r\nW,12288,4096\r\n# afternoon\r\nW,0,16384\r\nW,4096,1\r\n"
   arguments = "{five_dies} --initial-erases 32 --writes 300 -p greedy -p aware"
-  table_text = """
+  expect output_of(arguments, trace: contents) == """
     5 dies, 50 blocks, erase limits from 29 to 47, starting at 32 erases with 10 blocks retired
     120 logical pages, with a trace of 6 page writes going to 4 of them
 
@@ -466,14 +419,10 @@ test "ten blocks that started retired are no loss, with a trace and --writes" wi
     aware            -           -     300   50.00       10      11.7%       1.26  end of stream
 
     """
-  with_tool(() => {
-    expect run_with_trace(contents, arguments) == CommandResult { stdout: table_text }
-  })
 }
 
 test "one block that started retired isn't the first loss" with scenarios {
-  arguments = "--initial-erases 654 -p dynamic"
-  table_text = """
+  expect output_of("--initial-erases 654 -p dynamic") == """
     57 dies, 2,052 blocks, erase limits from 654 to 1,326, starting at 654 erases with 1 block retired
     26,256 logical pages, with 99.9% of the writes going to 5,251 of them
 
@@ -481,14 +430,10 @@ test "one block that started retired isn't the first loss" with scenarios {
     dynamic     106,112     440,128  440,129       11      30.1%       1.27  tenth loss
 
     """
-  with_tool(() => {
-    expect run_command("--out maps {arguments}") == CommandResult { stdout: table_text }
-  })
 }
 
 test "a drive that starts worn out has no loss, and one more erase is refused" with scenarios {
-  arguments = "--initial-erases 837 -p dynamic"
-  table_text = """
+  expect output_of("--initial-erases 837 -p dynamic") == """
     57 dies, 2,052 blocks, erase limits from 654 to 1,326, starting at 837 erases with 410 blocks retired
     26,256 logical pages, with 99.9% of the writes going to 5,251 of them
 
@@ -496,21 +441,15 @@ test "a drive that starts worn out has no loss, and one more erase is refused" w
     dynamic           -           -       0      410      14.3%          -  worn out
 
     """
-  with_tool(() => {
-    expect run_command("--out maps {arguments}") == CommandResult { stdout: table_text }
-
-    refused = run_command("--out maps --initial-erases 838")
-    expect refused.exit_code == 2 and refused.stdout == ""
-    expect refused.stderr.contains("--initial-erases")
-  })
+  expect refusal_of("--initial-erases 838").contains("--initial-erases")
 }
 
 test "a used drive's map dates the replay's own losses, and shows every retired block"
     with scenarios {
   with_tool(() => {
-    expect run_command("--out maps {five_dies} --hot-writes 90 --initial-erases 29").exit_code == 0
+    expect run("{five_dies} --hot-writes 90 --initial-erases 29").exit_code == 0
 
-    map = read_file("maps/greedy.svg") else panic("the map wasn't saved")
+    map = saved("greedy.svg")
     expect map.contains("13.6% left after 497 writes · first loss: 144 · tenth loss: 496 ·")
     expect map.count("fill=\"#ff3b30\"") == 14 + 1  // The legend has one too.
   })
@@ -519,9 +458,9 @@ test "a used drive's map dates the replay's own losses, and shows every retired 
 test "initial erases count in a map's colors, labels and tooltips" with scenarios {
   with_tool(() => {
     arguments = "{eight_blocks} --endurance 4 --hot-pages 50 --writes 0 --initial-erases 2"
-    expect run_command("--out maps {arguments}").exit_code == 0
+    expect run(arguments).exit_code == 0
 
-    map = read_file("maps/greedy.svg") else panic("the map wasn't saved")
+    map = saved("greedy.svg")
     expect map.count("fill=\"#21918c\"") == 8  // half worn
     expect map.contains(">50%</text>") and map.contains("Die 1: 50.0% of its life left")
   })
@@ -529,12 +468,7 @@ test "initial erases count in a map's colors, labels and tooltips" with scenario
 
 test "initial erases that aren't a whole number below the endurance are refused" with scenarios {
   value = each("1000", "2.5", "-1", "many", "1e2", "99999999999999999999", "40 --endurance 40")
-  with_tool(() => {
-    refused = run_command("--out maps --variation 0 --initial-erases {value}")
-    expect refused.exit_code == 2 and refused.stdout == ""
-    expect refused.stderr.contains("--initial-erases")
-    expect read_file("maps/comparison.svg") is none
-  })
+  expect refusal_of("--variation 0 --initial-erases {value}").contains("--initial-erases")
 }
 
 test "the help describes the initial erases" with scenarios {
@@ -545,10 +479,10 @@ test "the help describes the initial erases" with scenarios {
 
 test "maps from two runs in one folder each say which drive they show" with scenarios {
   with_tool(() => {
-    unworn = run_command(small).stdout
-    used = run_command("{small} --initial-erases 12 --hot-writes 90 -p aware").stdout
+    unworn = run(small).stdout
+    used = run("{small} --initial-erases 12 --hot-writes 90 -p aware").stdout
     for (name, printed) in [("greedy", unworn), ("aware", used)] {
-      map = read_file("maps/{name}.svg") else panic("the map wasn't saved")
+      map = saved("{name}.svg")
       for line in printed.lines()[..2] { expect map.contains(">{line}</text>") }
     }
   })
