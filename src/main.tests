@@ -1,4 +1,4 @@
-// These tests run the real main on a simulated machine.
+// These tests run the real main on a simulated machine. They are grouped by subject.
 import server/scenarios { CommandResult, read_file, run_command, write_file }
 import ./endurance { Endurance }
 import ./study { Request }
@@ -56,6 +56,8 @@ fn words_of_row(output: Str, policy: Str) -> List<Text> {
   row.words().map(word => "{word}")
 }
 
+// ---- The table ----
+
 // Each block holds one page and survives one erase, so collecting garbage never frees a block.
 // After 18 writes the 23 free blocks are down to the reserve of 5. It takes four losses to
 // lower the reserve by one, so each later write loses four blocks.
@@ -84,6 +86,8 @@ test "a policy's results don't depend on which others are compared" with scenari
   expect words_of_row(some_of_them, "greedy") == words_of_row(all, "greedy")
 }
 
+// ---- Options ----
+
 test "each option changes the results" with scenarios {
   option = each(
     "--edge 9",
@@ -104,76 +108,16 @@ test "limits stay between the minimum and the maximum" with scenarios {
   expect output.starts_with("4 dies, 64 blocks, erase limits from 38 to 43\n")
 }
 
-table Mistake    | arguments: Str         | message: Str {
-  no_dies        | "--wafer 30"           | "no whole die fits"
-  all_rim        | "--edge 100"           | "no whole die fits"
-  flat_die       | "--die-width 0"        | "--die-width"
-  huge           | "--wafer 10000 --die-width 0.1 --die-height 0.1 --blocks-per-die 1000000000" | "too many"
-  no_spares      | "--spare 0.09"         | "at least 3 spare blocks"
-  all_spares     | "--spare 100"          | "no block is left for data"
-  no_hot         | "--hot-pages 0"        | "no hot page"
-  no_cold        | "--hot-pages 100"      | "no cold page"
-  high_minimum   | "--min-endurance 1001" | "--min-endurance is above --endurance"
-  low_maximum    | "--max-endurance 999"  | "--max-endurance is below --endurance"
-  no_endurance   | "--endurance 0"        | "--endurance"
-  too_worn       | "--initial-erases 999" | "lower --initial-erases"
-  lone_page_size | "--page-size 4096"     | "--page-size needs --trace"
-  unknown_policy | "-p best"              | "greedy, dynamic, static, aware"
-}
-
-test "impossible options are refused, with the reason" with scenarios {
-  mistake = each(Mistake.all)
-  expect refusal_of(mistake.arguments).contains(mistake.message)
-}
-
-test "each policy that's compared gets a map, which agrees with the table" with scenarios {
+test "the help describes a trace and the initial erases" with scenarios {
   with_tool(() => {
-    row = words_of_row(run("{small} -p static").stdout, "static")
-    map = saved("static.svg")
-    expect map.contains(
-      "{row[5]} left after {row[3]} writes · first loss: {row[1]} · tenth loss: {row[2]}"
-    )
-    expect read_file("maps/greedy.svg") is none
+    help = run_command("--help").stdout
+    for part in ["--trace FILE", "op,offset,length", "--page-size BYTES", "--initial-erases N"] {
+      expect help.contains(part)
+    }
   })
 }
 
-test "it prints the study's table, and saves each of its figures under its own name"
-    with scenarios {
-  request = Request {
-    layout: Wafer { diameter: 66, edge: 3, die_width: 20, die_height: 15, blocks_per_die: 16 },
-    rating: Endurance { nominal: 40, minimum: 20, maximum: 80, variation: 100 },
-    wafer_seed: 1,
-    pages_per_block: 4,
-    spare: 40,
-    demand: :mixed(hot_pages: 20, hot_writes: 99.9, seed: 1),
-    length: none,
-    policies: [:greedy, :dynamic, :static, :aware],
-    gap: 5,
-  }
-
-  results = request.run()
-  expected = figures.all(results)
-  expect expected.map(figure => figure.file_name) == picture_names
-
-  with_tool(() => {
-    write_file("maps/static.svg", "a map from an earlier run")
-    write_file("maps/notes.txt", "keep me")
-    expect run("{small} --die-height 15 --variation 100")
-      == CommandResult { stdout: report.text(results) }
-    for figure in expected { expect saved(figure.file_name) == figure.svg.xml() }
-
-    expect read_file("maps/notes.txt") == "keep me"
-  })
-}
-
-test "if the maps can't be saved, it says so, and still prints the table" with scenarios {
-  with_tool(() => {
-    write_file("maps", "not a folder")
-    failed = run(small)
-    expect failed.exit_code == 3 and failed.stderr.contains("maps")
-    expect failed.stdout.contains("tenth loss")
-  })
-}
+// ---- Traces ----
 
 test "a trace is replayed until --writes, which may stop within a line" with scenarios {
   contents = """
@@ -256,34 +200,6 @@ test "a trace can write every logical page, until the drive is worn out" with sc
     """
 }
 
-table BadTrace   | contents: Str                         | arguments: Str           | message: Str {
-  too_many_pages | "W,0,1000000000000000\nW,4096,4096\n" | ""                       | "244,140,625,000 distinct pages, but the drive has only 26,256 logical"
-  late_mistake   | "# a trace\nW,0,4096\n\nR,4096,-1\nW,8192\n" | "--writes 1"      | "line 4 "
-  only_reads     | "R,0,4096\nW,4100,0\n"                | ""                       | "writes no page"
-  empty          | ""                                    | "--writes 0"             | "writes no page"
-  missing        | "W,0,4096\n"                          | "--trace night.csv"      | "night.csv"
-  hot_pages      | "W,0,4096\n"                          | "--hot-pages 20"         | "--hot-pages can't"
-  hot_writes     | "W,0,4096\n"                          | "--hot-writes 99.9"      | "--hot-writes can't"
-  seed           | "W,0,4096\n"                          | "--workload-seed 1"      | "--workload-seed can't"
-  no_page        | "W,0,4096\n"                          | "--page-size 0"          | "--page-size"
-  huge_page      | "W,0,4096\n"                          | "--page-size 1000000001" | "--page-size"
-  no_spares      | "W,0,4096\n"                          | "--spare 0.09"           | "at least 3 spare blocks"
-}
-
-test "a trace that can't be replayed is refused, with the reason" with scenarios {
-  bad = each(BadTrace.all)
-  expect refusal_of(bad.arguments, trace: bad.contents).contains(bad.message)
-}
-
-test "a comment that holds a CR is refused, since writes may follow it" with scenarios {
-  (contents, number) = each(
-    ("W,0,4096\n# h\rW,4096,4096\rW,8192,4096\r", 2),
-    ("# op,offset,length\rW,0,4096\nW,4096,4096\n", 1),
-  )
-  message = refusal_of("--writes 10", trace: contents)
-  expect message.contains("line {number} ") and message.contains("CR")
-}
-
 test "with a trace, a drive needs no hot or cold pages" with scenarios {
   one_page = "--wafer 40 --blocks-per-die 4 --pages-per-block 1 --spare 75 --writes 3"
   expect refusal_of(one_page).contains("no hot page")
@@ -291,13 +207,20 @@ test "with a trace, a drive needs no hot or cold pages" with scenarios {
     == "1 logical page, with a trace of 1 page write going to 1 of them"
 }
 
-test "the help describes a trace" with scenarios {
-  with_tool(() => {
-    help = run_command("--help").stdout
-    expect ["--trace FILE", "op,offset,length", "--page-size BYTES"].all(
-      part => help.contains(part)
-    )
-  })
+// ---- Used drives ----
+
+test "with no initial erases, the first line doesn't mention them" with scenarios {
+  expect output_of("{five_dies} --hot-writes 90 --initial-erases 0") == """
+    5 dies, 50 blocks, erase limits from 29 to 47
+    120 logical pages, with 90% of the writes going to 24 of them
+
+    policy   first loss  tenth loss  writes  retired  life left  write amp  stopped at
+    greedy        1,172       2,672   2,673       10      43.4%       1.62  tenth loss
+    dynamic       3,944       4,356   4,357       10      17.9%       1.43  tenth loss
+    static        3,600       3,984   3,985       12      14.1%       1.58  tenth loss
+    aware         4,364       4,468   4,468       15       2.8%       1.59  worn out
+
+    """
 }
 
 test "initial erases count in the life that's left, and aren't writes" with scenarios {
@@ -321,20 +244,6 @@ test "each policy runs from a used drive until its tenth loss" with scenarios {
     dynamic       1,788       2,396   2,397       10      15.7%       1.43  tenth loss
     static        1,812       2,128   2,129       10      15.6%       1.56  tenth loss
     aware         2,536       2,640   2,641       12       2.8%       1.60  tenth loss
-
-    """
-}
-
-test "with no initial erases, the first line doesn't mention them" with scenarios {
-  expect output_of("{five_dies} --hot-writes 90 --initial-erases 0") == """
-    5 dies, 50 blocks, erase limits from 29 to 47
-    120 logical pages, with 90% of the writes going to 24 of them
-
-    policy   first loss  tenth loss  writes  retired  life left  write amp  stopped at
-    greedy        1,172       2,672   2,673       10      43.4%       1.62  tenth loss
-    dynamic       3,944       4,356   4,357       10      17.9%       1.43  tenth loss
-    static        3,600       3,984   3,985       12      14.1%       1.58  tenth loss
-    aware         4,364       4,468   4,468       15       2.8%       1.59  worn out
 
     """
 }
@@ -375,6 +284,19 @@ test "the initial erases may be one less than the endurance" with scenarios {
 
     policy   first loss  tenth loss  writes  passes  retired  life left  write amp  stopped at
     dynamic           2           -       3    0.50        3      20.8%       1.00  worn out
+
+    """
+}
+
+// ---- Blocks that start retired ----
+
+test "one block that started retired isn't the first loss" with scenarios {
+  expect output_of("--initial-erases 654 -p dynamic") == """
+    57 dies, 2,052 blocks, erase limits from 654 to 1,326, starting at 654 erases with 1 block retired
+    26,256 logical pages, with 99.9% of the writes going to 5,251 of them
+
+    policy   first loss  tenth loss   writes  retired  life left  write amp  stopped at
+    dynamic     106,112     440,128  440,129       11      30.1%       1.27  tenth loss
 
     """
 }
@@ -421,18 +343,7 @@ test "ten blocks that started retired are no loss, with a trace and --writes" wi
     """
 }
 
-test "one block that started retired isn't the first loss" with scenarios {
-  expect output_of("--initial-erases 654 -p dynamic") == """
-    57 dies, 2,052 blocks, erase limits from 654 to 1,326, starting at 654 erases with 1 block retired
-    26,256 logical pages, with 99.9% of the writes going to 5,251 of them
-
-    policy   first loss  tenth loss   writes  retired  life left  write amp  stopped at
-    dynamic     106,112     440,128  440,129       11      30.1%       1.27  tenth loss
-
-    """
-}
-
-test "a drive that starts worn out has no loss, and one more erase is refused" with scenarios {
+test "a drive that starts worn out has no loss" with scenarios {
   expect output_of("--initial-erases 837 -p dynamic") == """
     57 dies, 2,052 blocks, erase limits from 654 to 1,326, starting at 837 erases with 410 blocks retired
     26,256 logical pages, with 99.9% of the writes going to 5,251 of them
@@ -441,17 +352,47 @@ test "a drive that starts worn out has no loss, and one more erase is refused" w
     dynamic           -           -       0      410      14.3%          -  worn out
 
     """
-  expect refusal_of("--initial-erases 838").contains("--initial-erases")
 }
 
-test "a used drive's map dates the replay's own losses, and shows every retired block"
-    with scenarios {
-  with_tool(() => {
-    expect run("{five_dies} --hot-writes 90 --initial-erases 29").exit_code == 0
+// ---- Saved pictures ----
 
-    map = saved("greedy.svg")
-    expect map.contains("13.6% left after 497 writes · first loss: 144 · tenth loss: 496 ·")
-    expect map.count("fill=\"#ff3b30\"") == 14 + 1  // The legend has one too.
+test "it prints the study's table, and saves each of its figures under its own name"
+    with scenarios {
+  request = Request {
+    layout: Wafer { diameter: 66, edge: 3, die_width: 20, die_height: 15, blocks_per_die: 16 },
+    rating: Endurance { nominal: 40, minimum: 20, maximum: 80, variation: 100 },
+    wafer_seed: 1,
+    pages_per_block: 4,
+    spare: 40,
+    demand: :mixed(hot_pages: 20, hot_writes: 99.9, seed: 1),
+    length: none,
+    policies: [:greedy, :dynamic, :static, :aware],
+    gap: 5,
+  }
+
+  results = request.run()
+  expected = figures.all(results)
+  expect expected.map(figure => figure.file_name) == picture_names
+
+  with_tool(() => {
+    write_file("maps/static.svg", "a map from an earlier run")
+    write_file("maps/notes.txt", "keep me")
+    expect run("{small} --die-height 15 --variation 100")
+      == CommandResult { stdout: report.text(results) }
+    for figure in expected { expect saved(figure.file_name) == figure.svg.xml() }
+
+    expect read_file("maps/notes.txt") == "keep me"
+  })
+}
+
+test "each policy that's compared gets a map, which agrees with the table" with scenarios {
+  with_tool(() => {
+    row = words_of_row(run("{small} -p static").stdout, "static")
+    map = saved("static.svg")
+    expect map.contains(
+      "{row[5]} left after {row[3]} writes · first loss: {row[1]} · tenth loss: {row[2]}"
+    )
+    expect read_file("maps/greedy.svg") is none
   })
 }
 
@@ -466,14 +407,14 @@ test "initial erases count in a map's colors, labels and tooltips" with scenario
   })
 }
 
-test "initial erases that aren't a whole number below the endurance are refused" with scenarios {
-  value = each("1000", "2.5", "-1", "many", "1e2", "99999999999999999999", "40 --endurance 40")
-  expect refusal_of("--variation 0 --initial-erases {value}").contains("--initial-erases")
-}
-
-test "the help describes the initial erases" with scenarios {
+test "a used drive's map dates the replay's own losses, and shows every retired block"
+    with scenarios {
   with_tool(() => {
-    expect run_command("--help").stdout.contains("--initial-erases N")
+    expect run("{five_dies} --hot-writes 90 --initial-erases 29").exit_code == 0
+
+    map = saved("greedy.svg")
+    expect map.contains("13.6% left after 497 writes · first loss: 144 · tenth loss: 496 ·")
+    expect map.count("fill=\"#ff3b30\"") == 14 + 1  // The legend has one too.
   })
 }
 
@@ -486,4 +427,75 @@ test "maps from two runs in one folder each say which drive they show" with scen
       for line in printed.lines()[..2] { expect map.contains(">{line}</text>") }
     }
   })
+}
+
+test "if the maps can't be saved, it says so, and still prints the table" with scenarios {
+  with_tool(() => {
+    write_file("maps", "not a folder")
+    failed = run(small)
+    expect failed.exit_code == 3 and failed.stderr.contains("maps")
+    expect failed.stdout.contains("tenth loss")
+  })
+}
+
+// ---- Refusals ----
+
+table Mistake    | arguments: Str         | message: Str {
+  no_dies        | "--wafer 30"           | "no whole die fits"
+  all_rim        | "--edge 100"           | "no whole die fits"
+  flat_die       | "--die-width 0"        | "--die-width"
+  huge           | "--wafer 10000 --die-width 0.1 --die-height 0.1 --blocks-per-die 1000000000" | "too many"
+  no_spares      | "--spare 0.09"         | "at least 3 spare blocks"
+  all_spares     | "--spare 100"          | "no block is left for data"
+  no_hot         | "--hot-pages 0"        | "no hot page"
+  no_cold        | "--hot-pages 100"      | "no cold page"
+  high_minimum   | "--min-endurance 1001" | "--min-endurance is above --endurance"
+  low_maximum    | "--max-endurance 999"  | "--max-endurance is below --endurance"
+  no_endurance   | "--endurance 0"        | "--endurance"
+  too_worn       | "--initial-erases 999" | "lower --initial-erases"
+  lone_page_size | "--page-size 4096"     | "--page-size needs --trace"
+  unknown_policy | "-p best"              | "greedy, dynamic, static, aware"
+}
+
+test "impossible options are refused, with the reason" with scenarios {
+  mistake = each(Mistake.all)
+  expect refusal_of(mistake.arguments).contains(mistake.message)
+}
+
+test "initial erases that aren't a whole number below the endurance are refused" with scenarios {
+  value = each("1000", "2.5", "-1", "many", "1e2", "99999999999999999999", "40 --endurance 40")
+  expect refusal_of("--variation 0 --initial-erases {value}").contains("--initial-erases")
+}
+
+// 837 leaves just enough blocks for the data.
+test "initial erases that retire one block too many are refused" with scenarios {
+  expect refusal_of("--initial-erases 838").contains("--initial-erases")
+}
+
+table BadTrace   | contents: Str                         | arguments: Str           | message: Str {
+  too_many_pages | "W,0,1000000000000000\nW,4096,4096\n" | ""                       | "244,140,625,000 distinct pages, but the drive has only 26,256 logical"
+  late_mistake   | "# a trace\nW,0,4096\n\nR,4096,-1\nW,8192\n" | "--writes 1"      | "line 4 "
+  only_reads     | "R,0,4096\nW,4100,0\n"                | ""                       | "writes no page"
+  empty          | ""                                    | "--writes 0"             | "writes no page"
+  missing        | "W,0,4096\n"                          | "--trace night.csv"      | "night.csv"
+  hot_pages      | "W,0,4096\n"                          | "--hot-pages 20"         | "--hot-pages can't"
+  hot_writes     | "W,0,4096\n"                          | "--hot-writes 99.9"      | "--hot-writes can't"
+  seed           | "W,0,4096\n"                          | "--workload-seed 1"      | "--workload-seed can't"
+  no_page        | "W,0,4096\n"                          | "--page-size 0"          | "--page-size"
+  huge_page      | "W,0,4096\n"                          | "--page-size 1000000001" | "--page-size"
+  no_spares      | "W,0,4096\n"                          | "--spare 0.09"           | "at least 3 spare blocks"
+}
+
+test "a trace that can't be replayed is refused, with the reason" with scenarios {
+  bad = each(BadTrace.all)
+  expect refusal_of(bad.arguments, trace: bad.contents).contains(bad.message)
+}
+
+test "a comment that holds a CR is refused, since writes may follow it" with scenarios {
+  (contents, number) = each(
+    ("W,0,4096\n# h\rW,4096,4096\rW,8192,4096\r", 2),
+    ("# op,offset,length\rW,0,4096\nW,4096,4096\n", 1),
+  )
+  message = refusal_of("--writes 10", trace: contents)
+  expect message.contains("line {number} ") and message.contains("CR")
 }
