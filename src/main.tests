@@ -44,7 +44,8 @@ fn refusal_of(arguments: Str, trace: Str? = none) -> Text {
   })
 
   expect ran.exit_code == 2 and ran.stdout == ""
-  ran.stderr
+  ran.stderr.strip_prefix("wearmap: ")?.strip_suffix(" (see --help)\n")
+    else panic("a refusal names the tool and points to its help")
 }
 
 fn saved(name: Str) -> Text {
@@ -86,7 +87,55 @@ test "a policy's results don't depend on which others are compared" with scenari
   expect words_of_row(some_of_them, "greedy") == words_of_row(all, "greedy")
 }
 
+test "--writes goes on past the tenth loss, until each drive is worn out" with scenarios {
+  arguments = "--wafer 100 --blocks-per-die 8 --pages-per-block 2 --spare 50 --endurance 21 "
+    + "--variation 100 --hot-writes 80 --writes 1000000"
+  expect output_of(arguments) == """
+    12 dies, 96 blocks, erase limits from 11 to 32
+    96 logical pages, with 80% of the writes going to 19 of them
+
+    policy   first loss  tenth loss  writes  retired  life left  write amp  stopped at
+    greedy          912       1,300   2,002       47      27.8%       1.31  worn out
+    dynamic       1,474       1,854   2,702       47      15.4%       1.13  worn out
+    static        1,240       1,392   1,968       47      12.3%       1.48  worn out
+    aware         1,820       2,124   2,160       40       3.6%       1.43  worn out
+
+    """
+}
+
 // ---- Options ----
+
+test "the options describe the wafer and its limits" with scenarios {
+  arguments = "--wafer 100 --edge 2.25 --die-width 9.5 --die-height 25 --blocks-per-die 7 "
+    + "--pages-per-block 4 --endurance 30 --variation 100 --min-endurance 28 --max-endurance 36 "
+    + "--wafer-seed 7 --spare 30"
+  expect output_of(arguments) == """
+    20 dies, 140 blocks, erase limits from 28 to 36
+    392 logical pages, with 99.9% of the writes going to 78 of them
+
+    policy   first loss  tenth loss  writes  retired  life left  write amp  stopped at
+    greedy        4,464       5,556   5,557       11      72.0%       1.01  tenth loss
+    dynamic       6,340       7,892   7,893       10      60.3%       1.01  tenth loss
+    static       10,224      11,624  11,625       10      12.7%       1.44  tenth loss
+    aware        12,660      13,356  13,357       10       3.6%       1.41  tenth loss
+
+    """
+}
+
+test "the options describe the workload and the policies" with scenarios {
+  arguments = "{five_dies} --hot-pages 33.33 --hot-writes 85.5 --workload-seed 11 --wear-gap 20 "
+    + "-p static -p greedy -p static -p aware"
+  expect output_of(arguments) == """
+    5 dies, 50 blocks, erase limits from 29 to 47
+    120 logical pages, with 85.5% of the writes going to 39 of them
+
+    policy  first loss  tenth loss  writes  retired  life left  write amp  stopped at
+    static       4,196       4,452   4,453       10      16.9%       1.42  tenth loss
+    greedy       1,644       2,936   2,937       10      37.3%       1.63  tenth loss
+    aware        5,024       5,084   5,085       11       4.2%       1.43  tenth loss
+
+    """
+}
 
 test "each option changes the results" with scenarios {
   option = each(
@@ -182,6 +231,18 @@ test "a trace of one page write, with its own page size" with scenarios {
     policy   first loss  tenth loss  writes    passes  retired  life left  write amp  stopped at
     aware             -           -   1,234  1,234.00        0     100.0%       1.00  end of stream
     dynamic           -           -   1,234  1,234.00        0     100.0%       1.00  end of stream
+
+    """
+}
+
+test "a trace may have a byte-order mark, leading zeros and a line of white space" with scenarios {
+  contents = "\u{feff}W,0001024,0513\n \t\nr,0,7\nW,511,2\n"
+  expect output_of("{five_dies} --page-size 512 --writes 500 -p static", trace: contents) == """
+    5 dies, 50 blocks, erase limits from 29 to 47
+    120 logical pages, with a trace of 4 page writes going to 4 of them
+
+    policy  first loss  tenth loss  writes  passes  retired  life left  write amp  stopped at
+    static           -           -     500  125.00        0      92.7%       1.23  end of stream
 
     """
 }
@@ -438,28 +499,65 @@ test "if the maps can't be saved, it says so, and still prints the table" with s
   })
 }
 
-// ---- Refusals ----
+test "a file that has the folder's name is left as it was" with scenarios {
+  with_tool(() => {
+    write_file("maps", "not a folder\n")
+    failed = run("{five_dies} --writes 100 -p dynamic")
+    expect failed.exit_code == 3 and failed.stderr.contains("maps")
+    expect failed.stdout == """
+      5 dies, 50 blocks, erase limits from 29 to 47
+      120 logical pages, with 99.9% of the writes going to 24 of them
 
-table Mistake    | arguments: Str         | message: Str {
-  no_dies        | "--wafer 30"           | "no whole die fits"
-  all_rim        | "--edge 100"           | "no whole die fits"
-  flat_die       | "--die-width 0"        | "--die-width"
-  huge           | "--wafer 10000 --die-width 0.1 --die-height 0.1 --blocks-per-die 1000000000" | "too many"
-  no_spares      | "--spare 0.09"         | "at least 3 spare blocks"
-  all_spares     | "--spare 100"          | "no block is left for data"
-  no_hot         | "--hot-pages 0"        | "no hot page"
-  no_cold        | "--hot-pages 100"      | "no cold page"
-  high_minimum   | "--min-endurance 1001" | "--min-endurance is above --endurance"
-  low_maximum    | "--max-endurance 999"  | "--max-endurance is below --endurance"
-  no_endurance   | "--endurance 0"        | "--endurance"
-  too_worn       | "--initial-erases 999" | "lower --initial-erases"
-  lone_page_size | "--page-size 4096"     | "--page-size needs --trace"
-  unknown_policy | "-p best"              | "greedy, dynamic, static, aware"
+      policy   first loss  tenth loss  writes  retired  life left  write amp  stopped at
+      dynamic           -           -     100        0      99.5%       1.00  end of stream
+
+      """
+    expect read_file("maps") == "not a folder\n"
+  })
 }
 
-test "impossible options are refused, with the reason" with scenarios {
-  mistake = each(Mistake.all)
-  expect refusal_of(mistake.arguments).contains(mistake.message)
+// ---- Refusals ----
+
+test "an option that's out of its range is refused" with scenarios {
+  expect refusal_of("--die-width 0") == "--die-width must be more than 0"
+  expect refusal_of("--endurance 0") == "--endurance must be 1 to 1000000000"
+  expect refusal_of("-p best") == "--policy has to be one of greedy, dynamic, static, aware"
+  for size in [0, 1_000_000_001] {
+    expect refusal_of("--page-size {size}", trace: every_page)
+      == "--page-size must be 1 to 1000000000"
+  }
+}
+
+test "options that contradict each other are refused" with scenarios {
+  expect refusal_of("--min-endurance 1001") == "--min-endurance is above --endurance"
+  expect refusal_of("--max-endurance 999") == "--max-endurance is below --endurance"
+  expect refusal_of("--page-size 4096") == "--page-size needs --trace"
+  for (name, value) in [("--hot-pages", "20"), ("--hot-writes", "99.9"), ("--workload-seed", "1")] {
+    expect refusal_of("{name} {value}", trace: every_page) == "{name} can't be used with --trace"
+  }
+}
+
+test "a wafer with no die, or with too many pages, is refused" with scenarios {
+  for arguments in ["--wafer 30", "--edge 100"] {
+    expect refusal_of(arguments) == "no whole die fits on the wafer"
+  }
+
+  expect refusal_of("--wafer 10000 --die-width 0.1 --die-height 0.1 --blocks-per-die 1000000000")
+    == "the wafer has more than 4,294,967,295 pages, which is too many to simulate"
+}
+
+test "a drive with too few spare blocks, or with nothing else, is refused" with scenarios {
+  too_few = "a drive needs at least 3 spare blocks, so raise --spare or add blocks"
+  expect refusal_of("--spare 0.09") == too_few
+  expect refusal_of("--spare 0.09", trace: every_page) == too_few
+  expect refusal_of("--wafer 40 --blocks-per-die 10 --spare 20") == too_few
+  expect refusal_of("--spare 100") == "no block is left for data, so lower --spare or add blocks"
+}
+
+test "writes for hot or cold pages are refused if there are none" with scenarios {
+  expect refusal_of("--hot-pages 0") == "there are hot writes but no hot page, so raise --hot-pages"
+  expect refusal_of("--hot-pages 100")
+    == "there are cold writes but no cold page, so lower --hot-pages"
 }
 
 test "initial erases that aren't a whole number below the endurance are refused" with scenarios {
@@ -468,27 +566,29 @@ test "initial erases that aren't a whole number below the endurance are refused"
 }
 
 // 837 leaves just enough blocks for the data.
-test "initial erases that retire one block too many are refused" with scenarios {
-  expect refusal_of("--initial-erases 838").contains("--initial-erases")
+test "initial erases that retire too many blocks are refused" with scenarios {
+  expect refusal_of("--initial-erases {each(838, 999)}")
+    == "too few blocks survive to hold the data, so lower --initial-erases or raise --spare"
 }
 
-table BadTrace   | contents: Str                         | arguments: Str           | message: Str {
-  too_many_pages | "W,0,1000000000000000\nW,4096,4096\n" | ""                       | "244,140,625,000 distinct pages, but the drive has only 26,256 logical"
-  late_mistake   | "# a trace\nW,0,4096\n\nR,4096,-1\nW,8192\n" | "--writes 1"      | "line 4 "
-  only_reads     | "R,0,4096\nW,4100,0\n"                | ""                       | "writes no page"
-  empty          | ""                                    | "--writes 0"             | "writes no page"
-  missing        | "W,0,4096\n"                          | "--trace night.csv"      | "night.csv"
-  hot_pages      | "W,0,4096\n"                          | "--hot-pages 20"         | "--hot-pages can't"
-  hot_writes     | "W,0,4096\n"                          | "--hot-writes 99.9"      | "--hot-writes can't"
-  seed           | "W,0,4096\n"                          | "--workload-seed 1"      | "--workload-seed can't"
-  no_page        | "W,0,4096\n"                          | "--page-size 0"          | "--page-size"
-  huge_page      | "W,0,4096\n"                          | "--page-size 1000000001" | "--page-size"
-  no_spares      | "W,0,4096\n"                          | "--spare 0.09"           | "at least 3 spare blocks"
+test "a trace that's missing, writes nothing or writes too much is refused" with scenarios {
+  expect refusal_of("--trace night.csv", trace: every_page)
+    == `the trace can't be read: "night.csv": no such file or folder`
+  expect refusal_of("", trace: "R,0,4096\nW,4100,0\n") == "the trace writes no page"
+  expect refusal_of("--writes 0", trace: "") == "the trace writes no page"
+  expect refusal_of("", trace: "W,0,1000000000000000\nW,4096,4096\n")
+    == "the trace writes 244,140,625,000 distinct pages, but the drive has only 26,256 logical pages"
 }
 
-test "a trace that can't be replayed is refused, with the reason" with scenarios {
-  bad = each(BadTrace.all)
-  expect refusal_of(bad.arguments, trace: bad.contents).contains(bad.message)
+test "a malformed line is refused by its number, even if no write would reach it" with scenarios {
+  (line, flaw) = each(
+    ("W,4096", "expected op,offset,length"),
+    ("X,4096,1", "the op has to be W, Write, R or Read"),
+    ("W,-1,4096", "the offset has to be plain digits, from 0 to 10^15"),
+    ("R,4096,-1", "the length has to be plain digits, from 0 to 10^15"),
+  )
+  expect refusal_of("--writes 1", trace: "# a trace\nW,0,4096\n\n{line}\nW,8192\n")
+    == "line 4 of the trace: {flaw}"
 }
 
 test "a comment that holds a CR is refused, since writes may follow it" with scenarios {
@@ -496,6 +596,6 @@ test "a comment that holds a CR is refused, since writes may follow it" with sce
     ("W,0,4096\n# h\rW,4096,4096\rW,8192,4096\r", 2),
     ("# op,offset,length\rW,0,4096\nW,4096,4096\n", 1),
   )
-  message = refusal_of("--writes 10", trace: contents)
-  expect message.contains("line {number} ") and message.contains("CR")
+  expect refusal_of("--writes 10", trace: contents)
+    == "line {number} of the trace: a comment can't hold a CR, so end each line with LF or CRLF"
 }
