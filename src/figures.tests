@@ -1,43 +1,10 @@
 import ./drive { Geometry }
-import ./endurance { Endurance, EraseLimit }
-import ./flash { PagesPerBlock }
 import ./painter
-import ./policy { Policy }
 import ./process { Site }
 import ./recording { Recording }
 import ./replay { Trial }
+import ./sample_studies { Numbers, four_policies, square_dies, two_dies }
 import ./span { Span }
-import ./wafer { Hundredths, Wafer }
-import ./workload { Mix, Workload }
-
-// Two dies side by side, with two blocks each. A millimeter is 8 pixels in a map of its own.
-fn two_dies() -> Study {
-  layout = Wafer { diameter: 90, edge: 0, die_width: 30, die_height: 60, blocks_per_die: 2 }
-  blocks: List<Block> = [
-    Block { number: 0, limit: 100, erases: 100 },
-    Block { number: 1, limit: 200, erases: 100 },
-    Block { number: 2, limit: 300, erases: 0 },
-    Block { number: 3, limit: 500, erases: 499 },
-  ]
-  sites = blocks.map(block => {
-    die = block.number % 2
-    area = layout.block_area(layout.dies()[die], block.number / 2)
-    Site { die, area, quality: 0, limit: block.limit }
-  })
-
-  geometry = Geometry { limits: sites.map(site => site.limit), pages_per_block: 1, data_blocks: 1 }
-  outcome = Outcome {
-    policy: :static,
-    blocks,
-    losses: [1234],
-    writes: 2000,
-    moves: 500,
-    ending: :worn_out,
-  }
-
-  trial = Trial { geometry, workload: :mixed(Mix(1, 0, 0, 1)), length: none }
-  Study { layout, sites, trial, outcomes: [outcome] }
-}
 
 fn svg_named(file_name: Str) -> Text { svg_of(two_dies(), file_name) }
 
@@ -79,23 +46,6 @@ test "the comparison has the table and every map" {
   cells = svg.split_text("font-weight=\"normal\">").list()[1..].map(rest => rest.cut('<').0)
   expect cells == ["static", "1,234", "-", "2,000", "1", "36.5%", "1.25", "worn out"]
   expect svg.contains("Die 1: a mean limit") and svg.contains("Die 1: 75.0% of its life left")
-}
-
-// Each policy has retired a different block, and left the others unworn.
-fn four_policies() -> Study {
-  order: List<Policy> = [:aware, :greedy, :static, :dynamic]
-  outcomes = List.filled_by(4, at => Outcome {
-    policy: order[at],
-    blocks: two_dies().outcomes[0].blocks.map(block => {
-      Block { ..block, erases: if block.number == at { block.limit } else { 0 } }
-    }),
-    losses: [10 + at],
-    writes: 100 + at,
-    moves: 0,
-    ending: :end_of_stream,
-  })
-
-  Study { ..two_dies(), outcomes }
 }
 
 // Returns what lies between each `start` and the next `end`.
@@ -216,38 +166,6 @@ test "a used drive's description gets a line of its own, and the comparison make
   expect svg.contains("viewBox=\"0 0 1260 1258\"")
 }
 
-// The numbers that make a picture's descriptions long or short.
-data Numbers {
-  limits: [EraseLimit; 4],
-  erases: Size,
-  pages_per_block: PagesPerBlock,
-  trace_lines: u8,  // With 0, the workload is a mix.
-  writes: Size,
-}
-
-fn Numbers.study(self) -> Study {
-  base = four_policies()
-  geometry = Geometry {
-    limits: copy @limits[..],
-    pages_per_block: @pages_per_block,
-    data_blocks: 1,
-    initial_erases: @erases % (@limits.max() else panic("there are four")),
-  }
-
-  spans = List.filled(@trace_lines, Span { first: 0, end: @pages_per_block })
-  load: Workload = if Recording.of(spans) is some(recorded) {
-    :recorded(recorded)
-  } else {
-    :mixed(Mix { hot_pages: @pages_per_block, cold_pages: 0, hot_writes: 100, seed: 1 })
-  }
-
-  outcomes = base.outcomes.map(outcome => {
-    Outcome { ..outcome, losses: List.filled(10, @writes), writes: @writes }
-  })
-
-  Study { ..base, trial: Trial { geometry, workload: load, length: none }, outcomes }
-}
-
 fn expect_clear_descriptions(results: Study) {
   printed = report.text(results)
   (wafer_line, workload_line) = (printed.lines()[0], printed.lines()[1])
@@ -288,32 +206,6 @@ test "the descriptions are whole with an endurance of a billion, and the longest
   expect_clear_descriptions(longest.study())
 }
 
-// Four square dies in the middle of a 200 mm wafer, whose blocks are unworn unless they're retired.
-fn four_dies(side: Int, blocks_per_die: Int, retired: [Int]) -> Study {
-  layout = Wafer {
-    diameter: 200,
-    edge: Hundredths.units(10_000 - 150 * side),
-    die_width: Hundredths.units(100 * side),
-    die_height: Hundredths.units(100 * side),
-    blocks_per_die,
-  }
-
-  sites =
-    process.fabricate(layout, Endurance { nominal: 9, minimum: 9, maximum: 9, variation: 0 }, 1)
-  blocks = List.filled_by(sites.size, number => {
-    Block { number, limit: 9, erases: if retired.has(number) { 9 } else { 0 } }
-  })
-
-  base = two_dies()
-  geometry = Geometry { ..base.trial.geometry, limits: sites.map(site => site.limit) }
-  Study {
-    layout,
-    sites,
-    trial: Trial { ..base.trial, geometry },
-    outcomes: [Outcome { ..base.outcomes[0], blocks }],
-  }
-}
-
 data Drawing { svg: Text, pixels_per_millimeter: F64 }
 
 // Returns the policy's own map, and its panel in the comparison.
@@ -339,11 +231,11 @@ fn seen_on_block(results: Study, number: Size) -> List<Text> {
 
 test "a retired block can be seen under its die's label" {
   middle = 4 * (7 * 16 + 7)
-  expect seen_on_block(four_dies(20, 256, [middle]), middle) == ["#ff3b30", "#ff3b30"]
+  expect seen_on_block(square_dies(20, 256, [middle]), middle) == ["#ff3b30", "#ff3b30"]
 }
 
 test "a retired block can be seen at the edge of its die, though it's smaller than a pixel" {
-  expect seen_on_block(four_dies(6, 256, [0]), 0) == ["#ff3b30", "#ff3b30"]
+  expect seen_on_block(square_dies(6, 256, [0]), 0) == ["#ff3b30", "#ff3b30"]
 }
 
 type Side = Int where 1 <= it <= 60
@@ -356,7 +248,7 @@ test "every retired block can be seen, whatever its size and place" (
   picks: Picks,
 ) {
   retired = picks.map(pick => Int(pick) % (4 * blocks_per_die))
-  results = four_dies(side, blocks_per_die, retired)
+  results = square_dies(side, blocks_per_die, retired)
   for map in drawn_maps(results) {
     for number in retired {
       expect [0.5, 0.1, 0.9].any(at => map.seen_on(results.sites[number], at, at) == "#ff3b30")
@@ -372,11 +264,11 @@ fn Drawing.mark_sizes(self) -> List<F64> {
 
 test "only a retired block gets a mark, and only if it's small enough to be hidden" {
   // The blocks are 18 pixels each way in their own map, and 9.5 in the comparison.
-  expect drawn_maps(four_dies(20, 16, [5, 40])).map(map => map.mark_sizes()) == [[], [3.0, 3.0]]
+  expect drawn_maps(square_dies(20, 16, [5, 40])).map(map => map.mark_sizes()) == [[], [3.0, 3.0]]
 }
 
 test "many marks shrink, so that they don't turn the map red" {
-  maps = drawn_maps(four_dies(20, 400, List.filled_by(1600, number => Int(number))))
+  maps = drawn_maps(square_dies(20, 400, List.filled_by(1600, number => Int(number))))
   expect maps[0].mark_sizes() == List.filled(1600, 1.8)
   expect maps[1].mark_sizes() == List.filled(1600, 0.95)
 }

@@ -1,5 +1,5 @@
 // Two rows of two dies, with two rows of two blocks on each. Every block has its own color.
-fn four_dies(pixels_per_millimeter: F64) -> Text {
+fn numbered_map(pixels_per_millimeter: F64) -> Text {
   layout = Wafer { diameter: 100, edge: 0, die_width: 40, die_height: 30, blocks_per_die: 4 }
   dies = layout.dies()
   sites = List.filled_by(4 * dies.size, number => {
@@ -17,7 +17,7 @@ fn four_dies(pixels_per_millimeter: F64) -> Text {
 }
 
 test "blocks and dies are drawn in reading order, from the top left" {
-  svg = four_dies(2.0)
+  svg = numbered_map(2.0)
   for number in 0..16 {
     (die, block) = (number % 4, number / 4)
     (left, top) = (-80 + 80 * (die % 2), -60 + 60 * (die / 2))
@@ -30,7 +30,7 @@ test "blocks and dies are drawn in reading order, from the top left" {
 }
 
 test "a die has a label if there's room for one, and always has its tooltip" {
-  (roomy, cramped) = (four_dies(1.125), four_dies(1.05))
+  (roomy, cramped) = (numbered_map(1.125), numbered_map(1.05))
   expect roomy.count(">L3</text>") == 1 and not cramped.contains("<text")
   expect cramped.contains("<title>T3</title>")
 }
