@@ -5,6 +5,7 @@ import ./recording { Recording }
 import ./replay { Trial }
 import ./sample_studies { Numbers, four_policies, square_dies, two_dies }
 import ./span { Span }
+import ./svg { Element, parse }
 
 fn svg_named(file_name: Str) -> Text { svg_of(two_dies(), file_name) }
 
@@ -178,12 +179,16 @@ fn expect_clear_descriptions(results: Study) {
       else => expect lines.has(wafer_line) and lines.has(workload_line)
     }
 
-    picture = painter.layout_of(svg)
-    for extent in picture.extents { expect 0.0 <= extent.top and extent.bottom <= picture.height }
+    picture = parse(svg).only("svg")
+    extents = painter.extents_in(picture)
+    for extent in extents {
+      expect 0.0 <= extent.top and extent.bottom <= picture.number("height")
+    }
+
     for line in lines {
-      place = picture.extents.first_where(extent => extent.text == line) else panic("it's drawn")
-      expect 0.0 <= place.left and place.right <= picture.width
-      expect picture.extents.filter(extent => extent.overlaps(place)) == [place]
+      place = extents.first_where(extent => extent.text == line) else panic("it's drawn")
+      expect 0.0 <= place.left and place.right <= picture.number("width")
+      expect extents.filter(extent => extent.overlaps(place)) == [place]
     }
   }
 }
@@ -206,22 +211,22 @@ test "the descriptions are whole with an endurance of a billion, and the longest
   expect_clear_descriptions(longest.study())
 }
 
-data Drawing { svg: Text, pixels_per_millimeter: F64 }
+data Drawing { map: Element, pixels_per_millimeter: F64 }
 
 // Returns the policy's own map, and its panel in the comparison.
 fn drawn_maps(results: Study) -> List<Drawing> {
-  own = between(life_figure(results, results.outcomes[0]).xml(), "<circle", "<circle")[0]
-  shown = between(comparison_figure(results).xml(), "<circle", "<circle")[1]
+  own = parse(life_figure(results, results.outcomes[0]).xml()).groups_with("circle")[0]
+  shown = parse(comparison_figure(results).xml()).groups_with("circle")[1]
   [
-    Drawing { svg: own, pixels_per_millimeter: 3.6 },
-    Drawing { svg: shown, pixels_per_millimeter: 1.9 },
+    Drawing { map: own, pixels_per_millimeter: 3.6 },
+    Drawing { map: shown, pixels_per_millimeter: 1.9 },
   ]
 }
 
 // Returns what's seen at a point of a block, given as a share of its width and of its height.
 fn Drawing.seen_on(self, site: Site, across: F64, down: F64) -> Text {
   (x, y) = (site.area.left + across * site.area.width, site.area.top + down * site.area.height)
-  painter.seen_at(@svg, @pixels_per_millimeter * x, @pixels_per_millimeter * y)
+  painter.seen_at(@map, @pixels_per_millimeter * x, @pixels_per_millimeter * y)
 }
 
 // Returns what's seen at the center of a block, in both of its maps.
@@ -258,8 +263,7 @@ test "every retired block can be seen, whatever its size and place" (
 
 // Returns the width of each mark in a map.
 fn Drawing.mark_sizes(self) -> List<F64> {
-  marks = between(@svg, `<g pointer-events="none">`, "</g>")[0]
-  between(marks, " width=\"", "\"").map(width => width.to_float() else panic("it's a number"))
+  @map.only(`g pointer-events="none"`).children.map(mark => mark.number("width"))
 }
 
 test "only a retired block gets a mark, and only if it's small enough to be hidden" {
