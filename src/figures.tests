@@ -1,69 +1,75 @@
-import ./drive { Geometry }
+// These tests draw the studies of sample_studies.tests, and read them back with picture.tests.
 import ./painter
+import ./picture { Label, Picture, WaferMap }
 import ./process { Site }
-import ./recording { Recording }
-import ./replay { Trial }
-import ./sample_studies { Numbers, four_policies, square_dies, two_dies }
-import ./span { Span }
-import ./svg { Element, parse }
+import ./sample_studies { Numbers, four_policies, square_dies, two_dies, used_drive, with_trace }
 
-fn svg_named(file_name: Str) -> Text { svg_of(two_dies(), file_name) }
+const red = "#ff3b30"     // a retired block
+const yellow = "#fde725"  // an unworn one
 
-fn svg_of(results: Study, file_name: Str) -> Text {
+fn drawn(results: Study, file_name: Str) -> Picture {
   figures = all(results)
-  (figures.first_where(figure => figure.file_name == file_name)
-    else panic("it's missing")).svg.xml()
+  found = figures.first_where(figure => figure.file_name == file_name) else panic("it's missing")
+  Picture.of(found.svg.xml())
 }
 
-fn shows_block(svg: Str, left: Int, fill: Str) -> Bool {
-  svg.contains("<rect x=\"{left}\" y=\"-240\" width=\"120\" height=\"480\" fill=\"{fill}\"/>")
+// ---- What a map shows ----
+
+test "each block is drawn in its place" {
+  expect drawn(two_dies(), each("static.svg", "limits.svg")).map().block_areas()
+    == [-240.0, 0.0, -120.0, 120.0].map(left => (left, -240.0, 120.0, 480.0))
 }
 
-test "each block is drawn in its place, in the color of its remaining life" {
-  svg = svg_named("static.svg")
-  expect shows_block(svg, -240, "#ff3b30")  // retired
-  expect shows_block(svg, -120, "#fde725")  // unworn
-  expect shows_block(svg, 0, "#21918c")     // half worn
-  expect shows_block(svg, 120, "#440254")   // one erase left
+test "each block has the color of its remaining life" {
+  // They are retired, half worn, unworn, and one erase from the limit.
+  expect drawn(two_dies(), "static.svg").map().fills() == [red, "#21918c", yellow, "#440254"]
 }
 
 test "each die shows the life that's left in all its blocks" {
-  svg = svg_named("static.svg")
-  expect svg.contains("Die 1: 75.0% of its life left, 1 of 2 blocks retired")
-  expect svg.contains("Die 2: 14.4% of its life left, 0 of 2 blocks retired")
-  expect svg.contains(">75%</text>") and svg.contains(">14%</text>")
-  expect svg.contains("36.5% left after 2,000 writes · first loss: 1,234 · tenth loss: - ·")
+  shown = drawn(two_dies(), "static.svg")
+  expect shown.map().tooltips() == [
+    "Die 1: 75.0% of its life left, 1 of 2 blocks retired",
+    "Die 2: 14.4% of its life left, 0 of 2 blocks retired",
+  ]
+  expect shown.map().labels() == ["75%", "14%"]
+  expect shown.subtitles()[0]
+    == "36.5% left after 2,000 writes · first loss: 1,234 · tenth loss: - · stopped at: worn out"
+}
+
+test "a die's numbers are drawn on that die" {
+  dies = drawn(two_dies(), "static.svg").map().dies()
+  expect dies.map(die => die.area) == [(-240.0, -240.0, 240.0, 480.0), (0.0, -240.0, 240.0, 480.0)]
+  expect dies[0].label == Label { text: "75%", x: -120.0, y: 4.0 }
+  expect dies[1].label == Label { text: "14%", x: 120.0, y: 4.0 }
 }
 
 test "the map of limits runs from the weakest block to the strongest" {
-  svg = svg_named("limits.svg")
-  expect shows_block(svg, -240, "#082860") and shows_block(svg, -120, "#58a0d0")
-  expect shows_block(svg, 0, "#1c64aa") and shows_block(svg, 120, "#f4f9ff")
-  expect svg.contains("Die 1: a mean limit of 200 erases") and svg.contains(">350</text>")
+  map = drawn(two_dies(), "limits.svg").map()
+  expect map.fills() == ["#082860", "#1c64aa", "#58a0d0", "#f4f9ff"]
+  expect map.tooltips()[0] == "Die 1: a mean limit of 200 erases" and map.labels() == ["200", "350"]
 }
+
+test "a legend gives the colors that its map uses" {
+  (limits, life) = ("100 #082860 to 500 #f4f9ff", "0% #440154 to 100% #fde725")
+  expect drawn(two_dies(), "limits.svg").legends() == [limits]
+  expect drawn(two_dies(), "static.svg").legends() == [life]
+  expect drawn(two_dies(), "comparison.svg").legends() == [limits, life]
+}
+
+// ---- What the comparison shows ----
 
 test "the comparison has the table and every map" {
-  svg = svg_named("comparison.svg")
-  cells = svg.split_text("font-weight=\"normal\">").list()[1..].map(rest => rest.cut('<').0)
-  expect cells == ["static", "1,234", "-", "2,000", "1", "36.5%", "1.25", "worn out"]
-  expect svg.contains("Die 1: a mean limit") and svg.contains("Die 1: 75.0% of its life left")
+  comparison = drawn(two_dies(), "comparison.svg")
+  expect comparison.table_rows()[1..]
+    == [["static", "1,234", "-", "2,000", "1", "36.5%", "1.25", "worn out"]]
+  expect comparison.panels().map(panel => panel.map.tooltips()[0])
+    == ["Die 1: a mean limit of 200 erases", "Die 1: 75.0% of its life left, 1 of 2 blocks retired"]
 }
 
-// Returns what lies between each `start` and the next `end`.
-fn between(svg: Str, start: Str, end: Str) -> List<Text> {
-  svg.split_text(start).list()[1..].map(rest => "{rest.cut_text(end).0}")
-}
-
-data DrawnMap { fills: List<Text>, tooltips: List<Text>, labels: List<Text> }
-
-// Reads the first wafer that's drawn in some SVG.
-fn read_map(svg: Str) -> DrawnMap {
-  drawing = between(svg, "<circle", "<circle")[0]
-  DrawnMap {
-    fills: between(between(drawing, "crispEdges", "</g>")[0], "fill=\"", "\""),
-    tooltips: between(drawing, "<title>", "</title>"),
-    labels: between(drawing, "paint-order=\"stroke\">", "</text>"),
-  }
+test "the comparison's first panel is the map of limits" {
+  first = drawn(four_policies(), "comparison.svg").panels()[0]
+  expect first.map.contents() == drawn(two_dies(), "limits.svg").map().contents()
+  expect first.subtitle == "the weakest block is retired after 100 erases"
 }
 
 test "each policy's map, and its panel in the comparison, show that policy's results" {
@@ -72,122 +78,91 @@ test "each policy's map, and its panel in the comparison, show that policy's res
   chosen = results.outcomes[at].policy
   state = "{["90.9%", "81.8%", "72.7%", "54.5%"][at]} left after {100 + at} writes"
 
-  own = svg_of(results, "{chosen.name}.svg")
-  expect own.contains(">Remaining life under {chosen.name}: ")
-  expect own.contains(
-    ">{state} · first loss: {10 + at} · tenth loss: - · stopped at: end of stream<"
-  )
-  expect read_map(own).fills
-    == List.filled_by<Text>(4, number => if number == at { "#ff3b30" } else { "#fde725" })
-  expect read_map(own).labels.join(" ") == ["75% 100%", "100% 71%", "25% 100%", "100% 29%"][at]
+  own = drawn(results, "{chosen.name}.svg")
+  expect own.title().starts_with("Remaining life under {chosen.name}: ")
+  expect own.subtitles()[0]
+    == "{state} · first loss: {10 + at} · tenth loss: - · stopped at: end of stream"
+  expect own.map().fills()
+    == List.filled_by<Text>(4, number => if number == at { red } else { yellow })
+  expect own.map().labels().join(" ") == ["75% 100%", "100% 71%", "25% 100%", "100% 29%"][at]
 
   // The first panel has the limits.
-  panel_start = "<text x=\"190\" font-size=\"14\""
-  shown = between(svg_of(results, "comparison.svg"), panel_start, panel_start)[1 + at]
-  expect shown.contains(">{chosen.name}: ") and shown.contains(">{state}<")
-  expect read_map(shown) == read_map(own)
+  shown = drawn(results, "comparison.svg").panels()[1 + at]
+  expect shown.title.starts_with("{chosen.name}: ") and shown.subtitle == state
+  expect shown.map.contents() == own.map().contents()
 }
 
-test "the comparison's first panel is the map of limits" {
-  comparison = svg_of(four_policies(), "comparison.svg")
-  expect read_map(comparison) == read_map(svg_named("limits.svg"))
-  expect comparison.contains(">the weakest block is retired after 100 erases<")
+test "with a trace, the comparison describes it, and its table has the passes" {
+  comparison = drawn(with_trace(), "comparison.svg")
+  expect comparison.subtitles()[0]
+    .ends_with(" · 1 logical page, with a trace of 1,500 page writes going to 1 of them")
+
+  rows = comparison.table_rows()
+  expect rows[0][3..6] == ["writes", "passes", "retired"]
+  expect rows[1..] == [["static", "1,234", "-", "2,000", "1.33", "1", "36.5%", "1.25", "worn out"]]
 }
+
+// ---- Layout ----
 
 test "the comparison's panels are side by side, below the table and inside the picture" {
-  svg = svg_of(four_policies(), "comparison.svg")
-  expect svg.contains("viewBox=\"0 0 1260 1240\"")
-  for corner in ["40 340", "440 340", "840 340", "40 790", "440 790"] {
-    expect svg.contains("<g transform=\"translate({corner})\">\n<text x=\"190\"")
-  }
+  comparison = drawn(four_policies(), "comparison.svg")
+  expect comparison.size() == (1260.0, 1240.0)
+  expect comparison.panels().map(panel => panel.corner)
+    == [(40.0, 340.0), (440.0, 340.0), (840.0, 340.0), (40.0, 790.0), (440.0, 790.0)]
 }
 
-test "a die's numbers are drawn on that die" {
-  dies = between(svg_named("static.svg"), "<g><title>", "</g>")
-  expect dies.map(die => between(die, "<rect ", "/>")[0])
-    == [`x="-240" y="-240" width="240" height="480"`, `x="0" y="-240" width="240" height="480"`]
-  expect dies[0].starts_with("Die 1: 75.0%") and dies[0].contains(`<text x="-120" y="4" `)
-  expect dies[1].starts_with("Die 2: 14.4%") and dies[1].contains(`<text x="120" y="4" `)
-}
-
-// Returns the label and the color at the left end of each legend, and then those at its right end.
-fn legend_ends(svg: Str) -> List<Text> {
-  lows = between(svg, `<text y="35" font-size="12">`, "<")
-  highs = between(svg, `<text x="320" y="35" font-size="12" text-anchor="end">`, "<")
-  lefts = between(svg, `<rect x="0" y="8" width="5" height="12" fill="`, "\"")
-  rights = between(svg, `<rect x="315" y="8" width="5" height="12" fill="`, "\"")
-  List.filled_by(lows.size, at => "{lows[at]} {lefts[at]} to {highs[at]} {rights[at]}")
-}
-
-test "a legend gives the colors that its map uses" {
-  (limits, life) = ("100 #082860 to 500 #f4f9ff", "0% #440154 to 100% #fde725")
-  expect legend_ends(svg_named("limits.svg")) == [limits]
-  expect legend_ends(svg_named("static.svg")) == [life]
-  expect legend_ends(svg_named("comparison.svg")) == [limits, life]
+fn expect_grid(results: Study, row_count: Size, columns: [Int]) {
+  rows = drawn(results, "comparison.svg").cells()
+  expect rows.map(row => row.map(cell => (cell.number("x"), cell.number("y"))))
+    == List.filled_by(row_count, at => columns.map(x => (F64(x), F64(18 + 26 * at))))
 }
 
 test "the comparison's table has each cell under its heading, and the columns in order" {
-  table_svg = between(svg_of(four_policies(), "comparison.svg"), `<g font-size="14">`, "</g>")[0]
-  places = between(table_svg, "<text ", " text-anchor")
-  columns = [0, 250, 405, 560, 715, 870, 1025, 1180]
-  expect places == List.filled_by(5 * 8, at => "x=\"{columns[at % 8]}\" y=\"{18 + 26 * (at / 8)}\"")
+  expect_grid(four_policies(), 5, [0, 250, 405, 560, 715, 870, 1025, 1180])
 }
 
-test "with a trace, the comparison describes it, and fits its passes into the table" {
-  recorded = try Recording.of(List.filled(1500, Span { first: 9, end: 10 }))
-  trial = Trial { ..two_dies().trial, workload: :recorded(recorded) }
-  svg = svg_of(Study { ..two_dies(), trial }, "comparison.svg")
-  expect svg.contains(" · 1 logical page, with a trace of 1,500 page writes going to 1 of them<")
-
-  table_svg = between(svg, `<g font-size="14">`, "</g>")[0]
-  expect between(table_svg, `"bold">`, "<")[3..6] == ["writes", "passes", "retired"]
-  expect between(table_svg, `"normal">`, "<")
-    == ["static", "1,234", "-", "2,000", "1.33", "1", "36.5%", "1.25", "worn out"]
-
-  columns = [0, 230, 366, 501, 637, 773, 908, 1044, 1180]
-  expect between(table_svg, "<text ", " text-anchor")
-    == List.filled_by(2 * 9, at => "x=\"{columns[at % 9]}\" y=\"{18 + 26 * (at / 9)}\"")
+test "a trace's passes fit into the same width" {
+  expect_grid(with_trace(), 2, [0, 230, 366, 501, 637, 773, 908, 1044, 1180])
 }
 
-fn subtitles_of(svg: Str) -> List<Text> { between(svg, `font-size="13" fill="#566070">`, "<") }
+test "the comparison makes room for a used drive's second line" {
+  comparison = drawn(used_drive(), "comparison.svg")
+  expect comparison.heading().map(line => (line.number("x"), line.number("y")))
+    == [(40.0, 44.0), (40.0, 68.0), (40.0, 86.0)]
+  expect comparison.cells()[0][0].style.origin == (40.0, 108.0)
+  expect comparison.panels()[0].corner == (40.0, 358.0)
+  expect comparison.size() == (1260.0, 1258.0)
+}
 
-test "a used drive's description gets a line of its own, and the comparison makes room for it" {
+// ---- The descriptions of the wafer and the workload ----
+
+test "a used drive's description gets a line of its own" {
   wafer_line = "2 dies, 4 blocks, erase limits from 100 to 500"
   workload_line = "1 logical page, with 0% of the writes going to 0 of them"
-  expect subtitles_of(svg_named("comparison.svg")) == ["{wafer_line} · {workload_line}"]
+  expect drawn(two_dies(), "comparison.svg").subtitles() == ["{wafer_line} · {workload_line}"]
 
-  geometry = Geometry { ..two_dies().trial.geometry, initial_erases: 12 }
-  used = Study { ..four_policies(), trial: Trial { ..two_dies().trial, geometry } }
-  expect subtitles_of(svg_of(used, "limits.svg")) == ["{wafer_line}, starting at 12 erases"]
-
-  svg = svg_of(used, "comparison.svg")
-  expect subtitles_of(svg) == ["{wafer_line}, starting at 12 erases", workload_line]
-  expect between(svg, `<text x="40" y="`, "\"") == ["44", "68", "86"]
-  expect svg.contains("translate(40 108)") and svg.contains("translate(40 358)")
-  expect svg.contains("viewBox=\"0 0 1260 1258\"")
+  used_line = "{wafer_line}, starting at 12 erases"
+  expect drawn(used_drive(), "limits.svg").subtitles() == [used_line]
+  expect drawn(used_drive(), "comparison.svg").subtitles() == [used_line, workload_line]
 }
 
 fn expect_clear_descriptions(results: Study) {
   printed = report.text(results)
   (wafer_line, workload_line) = (printed.lines()[0], printed.lines()[1])
   for figure in all(results) {
-    svg = figure.svg.xml()
-    lines = subtitles_of(svg)
+    shown = Picture.of(figure.svg.xml())
+    lines = shown.subtitles()
     match figure.file_name {
       "comparison.svg" => expect lines.join(" · ") == "{wafer_line} · {workload_line}"
       "limits.svg" => expect lines.join("") == wafer_line
       else => expect lines.has(wafer_line) and lines.has(workload_line)
     }
 
-    picture = parse(svg).only("svg")
-    extents = painter.extents_in(picture)
-    for extent in extents {
-      expect 0.0 <= extent.top and extent.bottom <= picture.number("height")
-    }
-
+    ((width, height), extents) = (shown.size(), painter.extents_in(shown.root))
+    for extent in extents { expect 0.0 <= extent.top and extent.bottom <= height }
     for line in lines {
       place = extents.first_where(extent => extent.text == line) else panic("it's drawn")
-      expect 0.0 <= place.left and place.right <= picture.number("width")
+      expect 0.0 <= place.left and place.right <= width
       expect extents.filter(extent => extent.overlaps(place)) == [place]
     }
   }
@@ -211,12 +186,14 @@ test "the descriptions are whole with an endurance of a billion, and the longest
   expect_clear_descriptions(longest.study())
 }
 
-data Drawing { map: Element, pixels_per_millimeter: F64 }
+// ---- Marks on retired blocks ----
+
+data Drawing { map: WaferMap, pixels_per_millimeter: F64 }
 
 // Returns the policy's own map, and its panel in the comparison.
 fn drawn_maps(results: Study) -> List<Drawing> {
-  own = parse(life_figure(results, results.outcomes[0]).xml()).groups_with("circle")[0]
-  shown = parse(comparison_figure(results).xml()).groups_with("circle")[1]
+  own = Picture.of(life_figure(results, results.outcomes[0]).xml()).map()
+  shown = Picture.of(comparison_figure(results).xml()).panels()[1].map
   [
     Drawing { map: own, pixels_per_millimeter: 3.6 },
     Drawing { map: shown, pixels_per_millimeter: 1.9 },
@@ -226,21 +203,21 @@ fn drawn_maps(results: Study) -> List<Drawing> {
 // Returns what's seen at a point of a block, given as a share of its width and of its height.
 fn Drawing.seen_on(self, site: Site, across: F64, down: F64) -> Text {
   (x, y) = (site.area.left + across * site.area.width, site.area.top + down * site.area.height)
-  painter.seen_at(@map, @pixels_per_millimeter * x, @pixels_per_millimeter * y)
+  painter.seen_at(@map.group, @pixels_per_millimeter * x, @pixels_per_millimeter * y)
 }
 
 // Returns what's seen at the center of a block, in both of its maps.
 fn seen_on_block(results: Study, number: Size) -> List<Text> {
-  drawn_maps(results).map(map => map.seen_on(results.sites[number], 0.5, 0.5))
+  drawn_maps(results).map(drawing => drawing.seen_on(results.sites[number], 0.5, 0.5))
 }
 
 test "a retired block can be seen under its die's label" {
   middle = 4 * (7 * 16 + 7)
-  expect seen_on_block(square_dies(20, 256, [middle]), middle) == ["#ff3b30", "#ff3b30"]
+  expect seen_on_block(square_dies(20, 256, [middle]), middle) == [red, red]
 }
 
 test "a retired block can be seen at the edge of its die, though it's smaller than a pixel" {
-  expect seen_on_block(square_dies(6, 256, [0]), 0) == ["#ff3b30", "#ff3b30"]
+  expect seen_on_block(square_dies(6, 256, [0]), 0) == [red, red]
 }
 
 type Side = Int where 1 <= it <= 60
@@ -254,25 +231,21 @@ test "every retired block can be seen, whatever its size and place" (
 ) {
   retired = picks.map(pick => Int(pick) % (4 * blocks_per_die))
   results = square_dies(side, blocks_per_die, retired)
-  for map in drawn_maps(results) {
+  for drawing in drawn_maps(results) {
     for number in retired {
-      expect [0.5, 0.1, 0.9].any(at => map.seen_on(results.sites[number], at, at) == "#ff3b30")
+      expect [0.5, 0.1, 0.9].any(at => drawing.seen_on(results.sites[number], at, at) == red)
     }
   }
 }
 
-// Returns the width of each mark in a map.
-fn Drawing.mark_sizes(self) -> List<F64> {
-  @map.only(`g pointer-events="none"`).children.map(mark => mark.number("width"))
-}
-
 test "only a retired block gets a mark, and only if it's small enough to be hidden" {
   // The blocks are 18 pixels each way in their own map, and 9.5 in the comparison.
-  expect drawn_maps(square_dies(20, 16, [5, 40])).map(map => map.mark_sizes()) == [[], [3.0, 3.0]]
+  expect drawn_maps(square_dies(20, 16, [5, 40])).map(drawing => drawing.map.mark_widths())
+    == [[], [3.0, 3.0]]
 }
 
 test "many marks shrink, so that they don't turn the map red" {
-  maps = drawn_maps(square_dies(20, 400, List.filled_by(1600, number => Int(number))))
-  expect maps[0].mark_sizes() == List.filled(1600, 1.8)
-  expect maps[1].mark_sizes() == List.filled(1600, 0.95)
+  drawings = drawn_maps(square_dies(20, 400, List.filled_by(1600, number => Int(number))))
+  expect drawings[0].map.mark_widths() == List.filled(1600, 1.8)
+  expect drawings[1].map.mark_widths() == List.filled(1600, 0.95)
 }

@@ -1,6 +1,7 @@
 // These tests run the real main on a simulated machine. They are grouped by subject.
 import server/scenarios { CommandResult, read_file, run_command, write_file }
 import ./endurance { Endurance }
+import ./picture { Picture }
 import ./study { Request }
 import ./wafer { Wafer }
 
@@ -48,8 +49,8 @@ fn refusal_of(arguments: Str, trace: Str? = none) -> Text {
     else panic("a refusal names the tool and points to its help")
 }
 
-fn saved(name: Str) -> Text {
-  read_file("maps/{name}") else panic("the picture wasn't saved")
+fn saved(name: Str) -> Picture {
+  Picture.of(read_file("maps/{name}") else panic("the picture wasn't saved"))
 }
 
 fn words_of_row(output: Str, policy: Str) -> List<Text> {
@@ -440,7 +441,9 @@ test "it prints the study's table, and saves each of its figures under its own n
     write_file("maps/notes.txt", "keep me")
     expect run("{small} --die-height 15 --variation 100")
       == CommandResult { stdout: report.text(results) }
-    for figure in expected { expect saved(figure.file_name) == figure.svg.xml() }
+    for figure in expected {
+      expect read_file("maps/{figure.file_name}") == figure.svg.xml()
+    }
 
     expect read_file("maps/notes.txt") == "keep me"
   })
@@ -449,10 +452,11 @@ test "it prints the study's table, and saves each of its figures under its own n
 test "each policy that's compared gets a map, which agrees with the table" with scenarios {
   with_tool(() => {
     row = words_of_row(run("{small} -p static").stdout, "static")
-    map = saved("static.svg")
-    expect map.contains(
-      "{row[5]} left after {row[3]} writes · first loss: {row[1]} · tenth loss: {row[2]}"
-    )
+    expect saved("static.svg")
+      .subtitles()[0]
+      .starts_with(
+        "{row[5]} left after {row[3]} writes · first loss: {row[1]} · tenth loss: {row[2]}"
+      )
     expect read_file("maps/greedy.svg") is none
   })
 }
@@ -462,9 +466,10 @@ test "initial erases count in a map's colors, labels and tooltips" with scenario
     arguments = "{eight_blocks} --endurance 4 --hot-pages 50 --writes 0 --initial-erases 2"
     expect run(arguments).exit_code == 0
 
-    map = saved("greedy.svg")
-    expect map.count("fill=\"#21918c\"") == 8  // half worn
-    expect map.contains(">50%</text>") and map.contains("Die 1: 50.0% of its life left")
+    map = saved("greedy.svg").map()
+    expect map.fills() == List.filled<Text>(8, "#21918c")  // half worn
+    expect map.labels() == ["50%"]
+      and map.tooltips()[0].starts_with("Die 1: 50.0% of its life left")
   })
 }
 
@@ -473,9 +478,10 @@ test "a used drive's map dates the replay's own losses, and shows every retired 
   with_tool(() => {
     expect run("{five_dies} --hot-writes 90 --initial-erases 29").exit_code == 0
 
-    map = saved("greedy.svg")
-    expect map.contains("13.6% left after 497 writes · first loss: 144 · tenth loss: 496 ·")
-    expect map.count("fill=\"#ff3b30\"") == 14 + 1  // The legend has one too.
+    shown = saved("greedy.svg")
+    expect shown.subtitles()[0]
+      .starts_with("13.6% left after 497 writes · first loss: 144 · tenth loss: 496 ·")
+    expect shown.root.all(`rect fill="#ff3b30"`).size == 14 + 1  // The legend has one too.
   })
 }
 
@@ -484,8 +490,7 @@ test "maps from two runs in one folder each say which drive they show" with scen
     unworn = run(small).stdout
     used = run("{small} --initial-erases 12 --hot-writes 90 -p aware").stdout
     for (name, printed) in [("greedy", unworn), ("aware", used)] {
-      map = saved("{name}.svg")
-      for line in printed.lines()[..2] { expect map.contains(">{line}</text>") }
+      for line in printed.lines()[..2] { expect saved("{name}.svg").subtitles().has(line) }
     }
   })
 }

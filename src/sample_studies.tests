@@ -57,6 +57,18 @@ pub fn four_policies() -> Study {
   Study { ..two_dies(), outcomes }
 }
 
+// `two_dies`, with a trace that writes one page 1,500 times.
+pub fn with_trace() -> Study {
+  recorded = Recording.of(List.filled(1500, Span { first: 9, end: 10 })) else panic("it has writes")
+  Study { ..two_dies(), trial: Trial { ..two_dies().trial, workload: :recorded(recorded) } }
+}
+
+// `four_policies`, on a drive that started at 12 erases.
+pub fn used_drive() -> Study {
+  geometry = Geometry { ..two_dies().trial.geometry, initial_erases: 12 }
+  Study { ..four_policies(), trial: Trial { ..two_dies().trial, geometry } }
+}
+
 // The numbers that make a picture's descriptions long or short.
 pub data Numbers {
   limits: [EraseLimit; 4],
