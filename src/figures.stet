@@ -7,6 +7,45 @@ import ./report
 import ./study { Study }
 import ./wafer_map { Shading }
 
+// Every size is in pixels, and one that depends on others is worked out from them.
+const margin = 40  // at the left and the right of a picture
+
+// Each picture is headed by a title, and by one or more subtitles.
+const title_baseline = 44
+const first_subtitle_baseline = title_baseline + 24
+const subtitle_height = 18
+
+// On average, a subtitle's characters are narrower than this, even in a wide fallback font.
+const subtitle_char_width = 7
+
+// A legend is a bar of colored steps. Its caption is at its top, and its labels at its bottom.
+const legend_steps = 64
+const legend_step_width = 5
+const legend_width = legend_steps * legend_step_width
+const legend_height = 35
+
+// A picture of one map has its legend below it.
+const map_diameter = 720
+const gap_above_map = 27
+const gap_below_map = 30
+const gap_below_legend = 20
+
+// In the comparison, a panel is a smaller map with two lines above it.
+const panel_width = 380
+const panel_heading_height = 30
+const panel_height = panel_heading_height + panel_width
+const panel_spacing_across = panel_width + 20
+const panel_spacing_down = panel_height + 40
+const panels_per_row = 3
+
+// The comparison's table is as wide as a row of panels.
+const table_width = (panels_per_row - 1) * panel_spacing_across + panel_width
+const policy_column_width = 95
+const row_height = 26
+const gap_above_table = 22
+const gap_below_table = 40
+const gap_above_panels = 45
+
 pub data Figure { file_name: Text, svg: Html }
 
 pub fn all(results: Study) -> List<Figure> {
@@ -22,7 +61,7 @@ pub fn all(results: Study) -> List<Figure> {
   figures
 }
 
-// The table, then the legends, and then the maps, three to a row.
+// The table, then the legends, and then the rows of panels.
 fn comparison_figure(results: Study) -> Html {
   lowest_limit = report.limit_range(results).0
   weakest = "the weakest block is retired after {lowest_limit.with_noun("erase", "erases")}"
@@ -32,48 +71,52 @@ fn comparison_figure(results: Study) -> Html {
     panels.push(panel(results, title, state(outcome), life_shading(results, outcome)))
   }
 
-  // A used drive's description is longer, and the two together could run off the picture.
-  descriptions: List<Text> = [report.describe_wafer(results), report.describe_workload(results)]
-  subtitles: List<Text> = if results.trial.geometry.initial_erases > 0 {
-    descriptions
-  } else {
-    [descriptions.join(" · ")]
+  subtitles = comparison_subtitles(results)
+  rows = report.rows(results.outcomes, results.trial.workload)
+  table_top = heading_bottom(subtitles) + gap_above_table
+  legends_top = table_top + row_height * rows.size + gap_below_table
+  panels_top = legends_top + legend_height + gap_above_panels
+  height = panels_top + panel_spacing_down * panels.size.ceil_div(panels_per_row)
+
+  // The legends are centered above the first two panels.
+  legends: Html =
+    "{moved(0, 0, limits_legend(results))}{moved(panel_spacing_across, 0, life_legend())}"
+  var parts: List<Html> = [
+    moved(margin, table_top, table_of(rows)),
+    moved(margin + (panel_width - legend_width) / 2, legends_top, legends),
+  ]
+  for at, shown in panels {
+    (row, column) = (at / panels_per_row, at % panels_per_row)
+    left = margin + panel_spacing_across * column
+    parts.push(moved(left, panels_top + panel_spacing_down * row, shown))
   }
 
-  table_top = 72 + subtitle_height * subtitles.size
+  document(table_width, height, "Wear leveling under process variation", subtitles, "{parts}")
+}
 
-  rows = report.rows(results.outcomes, results.trial.workload)
-  legends: Html = "{moved(0, 0, limits_legend(results))}{moved(400, 0, life_legend())}"
-  legends_top = table_top + 40 + row_height * rows.size
-  top = legends_top + 80
-  placed = List.filled_by(panels.size, at => {
-    moved(40 + 400 * (at % 3), top + 450 * (at / 3), panels[at])
-  })
-
-  height = top + 450 * panels.size.ceil_div(3)
-  content: Html = "{moved(40, table_top, table_of(rows))}{moved(70, legends_top, legends)}{placed}"
-  document(1260, height, "Wear leveling under process variation", subtitles, content)
+// A used drive's description is longer, so it's easier to read on a line of its own.
+fn comparison_subtitles(results: Study) -> List<Text> {
+  lines: List<Text> = [report.describe_wafer(results), report.describe_workload(results)]
+  if results.starts_used() { lines } else { [lines.join(" · ")] }
 }
 
 fn panel(results: Study, title: Str, subtitle: Str, shading: Shading) -> Html {
-  map = wafer_map.draw(results.layout, results.sites, shading, 380.0)
+  map = wafer_map.draw(results.layout, results.sites, shading, F64(panel_width))
+  radius = panel_width / 2
   """
-    <text x="190" font-size="14" font-weight="bold" text-anchor="middle">{title}</text>
-    <text x="190" y="18" font-size="12" fill="#566070" text-anchor="middle">{subtitle}</text>
-    {moved(190, 220, map)}
+    <text x="{radius}" font-size="14" font-weight="bold" text-anchor="middle">{title}</text>
+    <text x="{radius}" y="18" font-size="12" fill="#566070" text-anchor="middle">{subtitle}</text>
+    {moved(radius, panel_heading_height + radius, map)}
     """
 }
 
-const row_height = 26
-
-// The first row is the heading. The first column is aligned left, and the others right, evenly
-// spaced up to the end of the rule.
+// The first row is the heading. The first column is aligned left, and the others right.
 fn table_of(rows: [List<Text>]) -> Html {
   var parts = List<Html>()
   for at, row in rows {
     bottom = row_height * (at + 1)
     for column, cell in row {
-      x = if column == 0 { 0 } else { 95 + 1085 * column / (row.size - 1) }
+      x = column_x(column, row.size)
       anchor: Literal = if column == 0 { "start" } else { "end" }
       weight: Literal = if at == 0 { "bold" } else { "normal" }
       parts.push("""
@@ -81,10 +124,16 @@ fn table_of(rows: [List<Text>]) -> Html {
         """)
     }
 
-    parts.push("<line x2=\"1180\" y1=\"{bottom}\" y2=\"{bottom}\" stroke=\"#dde1e7\"/>\n")
+    parts.push("<line x2=\"{table_width}\" y1=\"{bottom}\" y2=\"{bottom}\" stroke=\"#dde1e7\"/>\n")
   }
 
   "<g font-size=\"14\">{parts}</g>"
+}
+
+// Returns where a column's text is anchored. Those after the first share the rest of the width.
+fn column_x(column: Int, column_count: Int) -> Int {
+  if column == 0 { return 0 }
+  policy_column_width + (table_width - policy_column_width) * column / (column_count - 1)
 }
 
 fn limits_figure(results: Study) -> Html {
@@ -155,55 +204,57 @@ fn by_die<T: Copy + Owned>(results: Study, values: [T]) -> List<List<T>> {
 
 fn life_legend() -> Html {
   bar = legend(palette.life, "Share of a block's erases that remain", "0%", "100%")
+  swatch_left = legend_width + 12
   """
     {bar}
-    <rect x="332" y="8" width="12" height="12" fill="{palette.retired}"/>
-    <text x="349" y="18" font-size="12">retired</text>
+    <rect x="{swatch_left}" y="8" width="12" height="12" fill="{palette.retired}"/>
+    <text x="{swatch_left + 17}" y="18" font-size="12">retired</text>
     """
 }
 
-// A bar that's 320 pixels wide.
 fn legend(scale: Scale, caption: Str, low: Str, high: Str) -> Html {
-  steps: List<Html> = List.filled_by(64, step => {
-    fill = scale.at(F64(step) / 63.0)
-    "<rect x=\"{5 * step}\" y=\"8\" width=\"5\" height=\"12\" fill=\"{fill}\"/>"
+  steps: List<Html> = List.filled_by(legend_steps, step => {
+    fill = scale.at(F64(step) / F64(legend_steps - 1))
+    left = legend_step_width * step
+    "<rect x=\"{left}\" y=\"8\" width=\"{legend_step_width}\" height=\"12\" fill=\"{fill}\"/>"
   })
 
   """
     <text font-size="12">{caption}</text>
     <g shape-rendering="crispEdges">{steps}</g>
-    <rect y="8" width="320" height="12" fill="none" stroke="#9aa3af" stroke-width="0.5"/>
-    <text y="35" font-size="12">{low}</text>
-    <text x="320" y="35" font-size="12" text-anchor="end">{high}</text>
+    <rect y="8" width="{legend_width}" height="12" fill="none" stroke="#9aa3af" stroke-width="0.5"/>
+    <text y="{legend_height}" font-size="12">{low}</text>
+    <text x="{legend_width}" y="{legend_height}" font-size="12" text-anchor="end">{high}</text>
     """
 }
 
 fn single_map(results: Study, title: Str, subtitles: [Text], shading: Shading, key: Html) -> Html {
-  map = wafer_map.draw(results.layout, results.sites, shading, 720.0)
-  top = 77 + subtitle_height * subtitles.size
-  content: Html = "{moved(400, top + 360, map)}{moved(40, top + 750, key)}"
-  document(800, top + 805, title, subtitles, content)
+  map = wafer_map.draw(results.layout, results.sites, shading, F64(map_diameter))
+  radius = map_diameter / 2
+  map_top = heading_bottom(subtitles) + gap_above_map
+  legend_top = map_top + map_diameter + gap_below_map
+  content: Html = "{moved(margin + radius, map_top + radius, map)}{moved(margin, legend_top, key)}"
+  document(map_diameter, legend_top + legend_height + gap_below_legend, title, subtitles, content)
 }
 
 fn moved(x: Int, y: Int, content: Html) -> Html {
   "<g transform=\"translate({x} {y})\">\n{content}\n</g>\n"
 }
 
-const subtitle_height = 18
+fn subtitle_baseline(at: Int) -> Int { first_subtitle_baseline + subtitle_height * at }
 
-// On average, a subtitle's characters are narrower than this, even in a wide fallback font.
-const subtitle_char_width = 7
+fn heading_bottom(subtitles: [Text]) -> Int { subtitle_baseline(subtitles.size - 1) }
 
-// The picture is wider than `min_width` if a subtitle needs the room.
-fn document(min_width: Int, height: Int, title: Str, subtitles: [Text], content: Html) -> Html {
-  var width = min_width
+// The picture is as wide as its content and the margins, or wider if a subtitle needs the room.
+fn document(content_width: Int, height: Int, title: Str, subtitles: [Text], content: Html) -> Html {
+  var width = content_width + 2 * margin
   for line in subtitles {
-    width = max(width, 40 + subtitle_char_width * line.char_count())
+    width = max(width, margin + subtitle_char_width * line.char_count())
   }
 
   lines: List<Html> = List.filled_by(subtitles.size, at => {
-    y = 68 + subtitle_height * at
-    "<text x=\"40\" y=\"{y}\" font-size=\"13\" fill=\"#566070\">{subtitles[at]}</text>\n"
+    y = subtitle_baseline(at)
+    "<text x=\"{margin}\" y=\"{y}\" font-size=\"13\" fill=\"#566070\">{subtitles[at]}</text>\n"
   })
 
   """
@@ -211,7 +262,7 @@ fn document(min_width: Int, height: Int, title: Str, subtitles: [Text], content:
       viewBox="0 0 {width} {height}" font-family="Helvetica, Arial, sans-serif" fill="#1f2733">
     <title>{title}</title>
     <rect width="{width}" height="{height}" fill="#ffffff"/>
-    <text x="40" y="44" font-size="20" font-weight="bold">{title}</text>
+    <text x="{margin}" y="{title_baseline}" font-size="20" font-weight="bold">{title}</text>
     {lines}{content}</svg>
 
     """

@@ -29,6 +29,8 @@ pub data Request {
 // A block's number is the position of its site.
 pub data Study { layout: Wafer, sites: List<Site>, trial: Trial, outcomes: List<Outcome> }
 
+pub fn Study.starts_used(self) -> Bool { @trial.geometry.initial_erases > 0 }
+
 pub table Problem | message: LogLine {
   no_dies         | "no whole die fits on the wafer"
   too_large       | "the wafer has more than 4,294,967,295 pages, which is too many to simulate"
