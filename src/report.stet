@@ -28,31 +28,38 @@ fn passes(writes: Size, pass_length: Int) -> Text {
   Hundredths.units(100 * writes / pass_length).text().with_commas()
 }
 
-// Returns the table's heading, and then a row for each policy. Only a trace has passes.
-pub fn rows(outcomes: [Outcome], load: Workload) -> List<List<Text>> {
-  pass_length: Int? = if load is :recorded(recorded) { recorded.pass_length() } else { none }
-  var heading: List<Text> = ["policy", "first loss", "tenth loss", "writes"]
-  if pass_length is not none { heading.push("passes") }
-  heading.append(["retired", "life left", "write amp", "stopped at"])
+data Column { heading: Text, cells: List<Text> }
 
-  var all: List<List<Text>> = [heading]
-  for outcome in outcomes {
-    var row: List<Text> = [
-      outcome.policy.name,
-      loss(outcome, 1),
-      loss(outcome, 10),
-      outcome.writes.with_commas(),
-    ]
-    if pass_length is some(length) { row.push(passes(outcome.writes, length)) }
-    row.append([
-      outcome.retired().with_commas(),
-      percent(life_left(outcome.blocks), 1),
-      amplification(outcome),
-      outcome.ending.text,
-    ])
-    all.push(row)
+fn Column.new(heading: Str, outcomes: [Outcome], cell_for: fn(Outcome) -> Text) -> Column {
+  Column { heading, cells: outcomes.map(cell_for) }
+}
+
+// Returns the table's columns, from left to right. Only a trace has passes.
+fn columns_for(outcomes: [Outcome], load: Workload) -> List<Column> {
+  var columns: List<Column> = [
+    Column("policy", outcomes, outcome => "{outcome.policy.name}"),
+    Column("first loss", outcomes, outcome => loss(outcome, 1)),
+    Column("tenth loss", outcomes, outcome => loss(outcome, 10)),
+    Column("writes", outcomes, outcome => outcome.writes.with_commas()),
+  ]
+  if load is :recorded(recorded) {
+    pass_length = recorded.pass_length()
+    columns.push(Column("passes", outcomes, outcome => passes(outcome.writes, pass_length)))
   }
 
+  columns + [
+    Column("retired", outcomes, outcome => outcome.retired().with_commas()),
+    Column("life left", outcomes, outcome => percent(life_left(outcome.blocks), 1)),
+    Column("write amp", outcomes, amplification),
+    Column("stopped at", outcomes, outcome => "{outcome.ending.text}"),
+  ]
+}
+
+// Returns the table's heading, and then a row for each policy.
+pub fn rows(outcomes: [Outcome], load: Workload) -> List<List<Text>> {
+  columns = columns_for(outcomes, load)
+  var all: List<List<Text>> = [columns.map(column => column.heading)]
+  for at in 0..outcomes.size { all.push(columns.map(column => column.cells[at])) }
   all
 }
 
