@@ -19,7 +19,7 @@ pub data Geometry {
   limits: List<EraseLimit>,
   pages_per_block: PagesPerBlock,
   data_blocks: Size,
-  initial_erases: Size = 0,
+  initial_erases: Size,
 }
   where data_blocks + min_spare_blocks <= limits.size,
     limits.size * pages_per_block <= max_pages,

@@ -21,6 +21,7 @@ fn Sample.geometry(self) -> Geometry {
     limits: List.filled_by(block_count, number => @limits[number]),
     pages_per_block: @pages_per_block,
     data_blocks: @data_blocks,
+    initial_erases: 0,
   }
 }
 
@@ -57,7 +58,13 @@ test "the rules hold after every write, and after the drive wears out" (sample: 
 }
 
 test "a loss is dated by the writes that came before it" {
-  geometry = Geometry { limits: [1, 9, 9, 9, 9], pages_per_block: 1, data_blocks: 1 }
+  geometry = Geometry {
+    limits: [1, 9, 9, 9, 9],
+    pages_per_block: 1,
+    data_blocks: 1,
+    initial_erases: 0,
+  }
+
   var drive = Drive(geometry, Leveling { policy: :greedy, nominal: 9, gap: 5 })
 
   // Two writes leave two blocks free, so the third starts by collecting block 0.
@@ -76,7 +83,13 @@ test "a drive that begins with no live spare block holds its pages, but takes no
 
 // Rewrites one page of a drive whose other pages never change, and returns each block's erases.
 fn erases_after_hammering(chosen: Policy) -> List<Size> {
-  geometry = Geometry { limits: List.filled(8, 1000), pages_per_block: 1, data_blocks: 3 }
+  geometry = Geometry {
+    limits: List.filled(8, 1000),
+    pages_per_block: 1,
+    data_blocks: 3,
+    initial_erases: 0,
+  }
+
   var drive = Drive(geometry, Leveling { policy: chosen, nominal: 1000, gap: 1 })
   for _ in 0..602 { expect drive.write(0) }
   drive.flash.blocks().map(block => block.erases)
@@ -95,7 +108,7 @@ test "static leveling also wears the blocks that held cold data" {
 // Returns the writes before the first loss, on a drive whose blocks have very different limits.
 fn first_loss(chosen: Policy) -> Size {
   limits: List<EraseLimit> = [100, 300, 200, 200, 300, 100, 200, 200]
-  geometry = Geometry { limits, pages_per_block: 1, data_blocks: 3 }
+  geometry = Geometry { limits, pages_per_block: 1, data_blocks: 3, initial_erases: 0 }
   var drive = Drive(geometry, Leveling { policy: chosen, nominal: 200, gap: 5 })
   while drive.losses.is_empty() and drive.write(0) {}
   drive.losses[0]

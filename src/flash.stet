@@ -76,7 +76,7 @@ pub fn Flash.new(
   limits: [EraseLimit],
   pages_per_block: PagesPerBlock,
   page_count: Size,
-  initial_erases: Size = 0,
+  initial_erases: Size,
 ) -> Flash {
   require page_count <= survivors(limits, initial_erases) * pages_per_block
   claim never panics
@@ -87,14 +87,17 @@ pub fn Flash.new(
     if result.live.get(id) is some(block) { block.written == result.valid_pages(id).size }
   }
 
-  var flash = before_any_loss(limits, pages_per_block, page_count, initial_erases)
+  // A block gets its id from `live`, and `erase` is the only code that retires one. So every block
+  // starts live, and those that don't survive are given their last erase here. That leaves a single
+  // place to keep the rules on retired blocks.
+  var flash = with_every_block_live(limits, pages_per_block, page_count, initial_erases)
   for number, limit in limits {
     invariant every at, id in flash.ids {
       if at < number and limits[at] <= initial_erases {
         not flash.live.has(id)
       } else {
         flash.live.get(id) is some(block)
-          and is_new(block, limits, initial_erases)
+          and is_cycled_short_of_limit(block, limits, initial_erases)
           and block.written == flash.valid_pages(id).size
       }
     }
@@ -112,8 +115,9 @@ pub spec fn Flash.is_cycled(self, times: Int) -> Bool {
   }
 }
 
-// The same flash, but each block that's to be retired is empty, and has its last erase to come.
-fn before_any_loss(
+// Returns the flash that `new` does, except that each block which won't survive the initial erases
+// is still live, and one erase short of its limit.
+fn with_every_block_live(
   limits: [EraseLimit],
   pages_per_block: PagesPerBlock,
   page_count: Size,
@@ -126,7 +130,8 @@ fn before_any_loss(
   claim result.pages.size() == page_count and result.limits == limits
   claim every id: Id<Block> {
     if result.live.get(id) is some(block) {
-      is_new(block, limits, initial_erases) and block.written == result.valid_pages(id).size
+      is_cycled_short_of_limit(block, limits, initial_erases)
+        and block.written == result.valid_pages(id).size
     }
   }
 
@@ -177,7 +182,9 @@ fn before_any_loss(
   Flash { pages_per_block, ids, limits: proof_only(limits), live, retired: Map(), pages, homes }
 }
 
-spec fn is_new(block: Block, limits: [EraseLimit], initial_erases: Int) -> Bool {
+// The block has had the initial erases, short of any that would retire it. If one would, it's
+// empty, so that it can be erased.
+spec fn is_cycled_short_of_limit(block: Block, limits: [EraseLimit], initial_erases: Int) -> Bool {
   block.number < limits.size
     and block.limit == limits[block.number]
     and block.erases == min(initial_erases, block.limit - 1)

@@ -1,5 +1,5 @@
 test "new flash holds every page, in its first blocks" {
-  flash = Flash([5, 6, 7], 4, 6)
+  flash = Flash([5, 6, 7], 4, 6, initial_erases: 0)
   expect flash.blocks() == [
     Block { number: 0, limit: 5, written: 4 },
     Block { number: 1, limit: 6, written: 2 },
@@ -37,7 +37,7 @@ test "a block that can't survive the initial erases is retired at its limit, and
 }
 
 test "a rewritten page leaves a stale copy, which takes up room until it's erased" {
-  var flash = Flash([5, 5], 2, 1)
+  var flash = Flash([5, 5], 2, 1, initial_erases: 0)
   (first, second, page) = (flash.live.id_at(0), flash.live.id_at(1), flash.pages.id_at(0))
   flash.write(page, second)
   expect flash.home_of(page) == second and flash.valid_pages(first).is_empty()
@@ -49,7 +49,7 @@ test "a rewritten page leaves a stale copy, which takes up room until it's erase
 
 test "a block is retired by the erase that reaches its limit, and no sooner" {
   limit = each(1..5)
-  var flash = Flash([limit, 9], 2, 0)
+  var flash = Flash([limit, 9], 2, 0, initial_erases: 0)
   block = flash.live.id_at(0)
   for _ in 0..limit {
     expect flash.live.has(block) and flash.retired.is_empty()

@@ -426,6 +426,7 @@ test "it prints the study's table, and saves each of its figures under its own n
     wafer_seed: 1,
     pages_per_block: 4,
     spare: 40,
+    initial_erases: 0,
     demand: :mixed(hot_pages: 20, hot_writes: 99.9, seed: 1),
     length: none,
     policies: [:greedy, :dynamic, :static, :aware],

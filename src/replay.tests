@@ -27,6 +27,7 @@ fn Sample.trial(self) -> Trial {
       limits: List.filled_by(@data_blocks + @spare_blocks, number => @limits[number]),
       pages_per_block: @pages_per_block,
       data_blocks: @data_blocks,
+      initial_erases: 0,
     },
     workload: :mixed(Mix(u32(@data_blocks * @pages_per_block), 50, @hot_writes, @seed)),
     length: @length.map(length => Size(length)),
@@ -112,7 +113,7 @@ test "a replay of a trace agrees with a plain model" (
 fn larger_trial(length: Size?) -> Trial {
   limits: List<EraseLimit> = List.filled_by(48, number => 15 + number * 7 % 20)
   Trial {
-    geometry: Geometry { limits, pages_per_block: 4, data_blocks: 24 },
+    geometry: Geometry { limits, pages_per_block: 4, data_blocks: 24, initial_erases: 0 },
     workload: :mixed(Mix(96, 20, 90, 1)),
     length,
   }
@@ -143,7 +144,12 @@ test "a stream of a fixed length goes on past the tenth loss, until the drive is
 // worn block would get it erased again at once.
 test "static leveling beats dynamic even when blocks last only a few erases" {
   trial = Trial {
-    geometry: Geometry { limits: List.filled(500, 8), pages_per_block: 16, data_blocks: 400 },
+    geometry: Geometry {
+      limits: List.filled(500, 8),
+      pages_per_block: 16,
+      data_blocks: 400,
+      initial_erases: 0,
+    },
     workload: :mixed(Mix(6400, 20, 99.9, 1)),
     length: none,
   }

@@ -26,7 +26,13 @@ pub fn two_dies() -> Study {
     Site { die, area, quality: 0, limit: block.limit }
   })
 
-  geometry = Geometry { limits: sites.map(site => site.limit), pages_per_block: 1, data_blocks: 1 }
+  geometry = Geometry {
+    limits: sites.map(site => site.limit),
+    pages_per_block: 1,
+    data_blocks: 1,
+    initial_erases: 0,
+  }
+
   outcome = Outcome {
     policy: :static,
     blocks,

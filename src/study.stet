@@ -19,7 +19,7 @@ pub data Request {
   wafer_seed: u64,
   pages_per_block: PagesPerBlock,
   spare: Percent,
-  initial_erases: Size = 0,
+  initial_erases: Size,
   demand: Demand,
   length: Size?,
   policies: List<Policy>,

@@ -8,6 +8,7 @@ fn small() -> Request {
     wafer_seed: 7,
     pages_per_block: 4,
     spare: 36,
+    initial_erases: 0,
     demand: :mixed(hot_pages: 21, hot_writes: 95, seed: 11),
     length: none,
     policies: [:aware, :greedy, :static, :dynamic],
@@ -33,7 +34,7 @@ test "each policy is replayed on the drive and the workload that were asked for"
   // 64% of 40 blocks is 25.6, and those 25 blocks hold 100 pages.
   limits = results.sites.map(site => site.limit)
   trial = Trial {
-    geometry: Geometry { limits, pages_per_block: 4, data_blocks: 25 },
+    geometry: Geometry { limits, pages_per_block: 4, data_blocks: 25, initial_erases: 0 },
     workload: :mixed(Mix { hot_pages: 21, cold_pages: 79, hot_writes: 95, seed: 11 }),
     length,
   }
