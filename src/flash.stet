@@ -111,7 +111,7 @@ pub fn Flash.new(
 // Each block has had that many erases, or as many as its limit allows.
 pub spec fn Flash.is_cycled(self, times: Int) -> Bool {
   every id in @ids {
-    @wear_of(id) is some((erases, limit)) and erases == min(times, limit)
+    @erases_and_limit(id) is some((erases, limit)) and erases == min(times, limit)
   }
 }
 
@@ -214,7 +214,7 @@ pub fn Flash.write(edit self, page: Id<Page>, block: Id<Block>) {
   }
 
   // Writing doesn't wear or retire any block.
-  claim every id: Id<Block> { @wear_of(id) == (old self).wear_of(id) }
+  claim every id: Id<Block> { @erases_and_limit(id) == (old self).erases_and_limit(id) }
 
   // It takes the room of one page, in that block alone.
   claim @live.get(block) is some(after) and after.written == (old @live).at(block).written + 1
@@ -234,12 +234,12 @@ pub fn Flash.write(edit self, page: Id<Page>, block: Id<Block>) {
 // Erases a block that holds no valid page, and retires it if that was its last erase.
 pub fn Flash.erase(edit self, block: Id<Block>) {
   require @live.has(block), @valid_pages(block).is_empty()
-  claim (old self).wear_of(block) is some((before, limit))
-    and @wear_of(block) is some((after, same_limit))
+  claim (old self).erases_and_limit(block) is some((before, limit))
+    and @erases_and_limit(block) is some((after, same_limit))
     and after == before + 1
     and same_limit == limit
   claim every other: Id<Block> {
-    other == block or @wear_of(other) == (old self).wear_of(other)
+    other == block or @erases_and_limit(other) == (old self).erases_and_limit(other)
   }
 
   claim identical(@homes, old @homes)
@@ -265,8 +265,8 @@ pub fn Flash.erase(edit self, block: Id<Block>) {
   }
 }
 
-// The erase count and the limit of a block, whether it's live or retired.
-spec fn Flash.wear_of(self, id: Id<Block>) -> (Int, Int)? {
+// This finds a block whether it's live or retired.
+spec fn Flash.erases_and_limit(self, id: Id<Block>) -> (Int, Int)? {
   block = try (@live.get(id) else @retired.get(id))
   (block.erases, block.limit)
 }

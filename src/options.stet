@@ -71,7 +71,7 @@ pub fn Options.request(self, recorded: Recording?) -> Request {
   claim never panics
   claim result.rating.nominal == @endurance and result.length == @writes
   claim result.initial_erases == @initial_erases
-  claim if recorded is some(writes) { result.demand == :recorded(writes) }
+  claim if recorded is some(recording) { result.demand == :recorded(recording) }
 
   // Unless they're given, the bounds are half the endurance, rounded up, and twice the endurance.
   claim if @min_endurance is some(given) {
@@ -104,8 +104,8 @@ pub fn Options.request(self, recorded: Recording?) -> Request {
     pages_per_block: @pages_per_block,
     spare: @spare,
     initial_erases: @initial_erases,
-    demand: if recorded is some(writes) {
-      :recorded(writes)
+    demand: if recorded is some(recording) {
+      :recorded(recording)
     } else {
       :mixed(@hot_pages else 20, @hot_writes else 99.9, @workload_seed else 1)
     },

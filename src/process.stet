@@ -9,17 +9,18 @@ pub data Site { die: Size, area: Rectangle, quality: Quality, limit: EraseLimit 
 // How much of the variation is at the scale of the wafer. The rest is at the scale of a die.
 const broad_share = 0.85
 
-type Variation { broad: perlin.Noise, fine: perlin.Noise }
+// The quality of the silicon at every point of the wafer.
+type QualityField { broad: perlin.Noise, fine: perlin.Noise }
 
-fn Variation.new(layout: Wafer, seed: u64) -> Variation {
+fn QualityField.new(layout: Wafer, seed: u64) -> QualityField {
   die_side = wafer.to_float(max(layout.die_width, layout.die_height))
-  Variation {
+  QualityField {
     broad: perlin.Noise { grid_spacing: wafer.to_float(layout.diameter), seed },
     fine: perlin.Noise { grid_spacing: 2.0 * die_side, seed: ~seed },
   }
 }
 
-fn Variation.quality_at(self, x: F64, y: F64) -> Quality {
+fn QualityField.quality_at(self, x: F64, y: F64) -> Quality {
   level = broad_share * @broad.sample(x, y) + (1.0 - broad_share) * @fine.sample(x, y)
   (level * F64(best_quality)).round().to_int(-best_quality, best_quality)
     else panic("noise is between -1 and 1")
@@ -37,7 +38,7 @@ pub fn fabricate(layout: Wafer, rating: Endurance, seed: u64) -> List<Site> {
     }
   }
 
-  variation = Variation(layout, seed)
+  field = QualityField(layout, seed)
   dies = layout.dies()
   var sites = List<Site>()
   for block in 0..layout.blocks_per_die {
@@ -46,7 +47,7 @@ pub fn fabricate(layout: Wafer, rating: Endurance, seed: u64) -> List<Site> {
     for die, outline in dies {
       area = layout.block_area(outline, block)
       (x, y) = area.center()
-      quality = variation.quality_at(x, y)
+      quality = field.quality_at(x, y)
       sites.push(Site { die, area, quality, limit: rating.limit_for(quality) })
     }
   }

@@ -3,7 +3,7 @@ import unicode
 import ./flash { Block }
 import ./replay { Outcome }
 import ./study { Study }
-import ./workload { Hundredths, Workload }
+import ./workload { Workload }
 
 // Returns the share of these blocks' erases that they have yet to use, from 0 to 1.
 pub fn life_left(blocks: [Block]) -> F64 {
@@ -23,9 +23,12 @@ fn amplification(outcome: Outcome) -> Text {
   (F64(outcome.writes + outcome.moves) / F64(outcome.writes)).to_fixed(2)
 }
 
-// How many times a trace was played, rounded down to two places.
+// How many times a trace was played.
+type Passes = Decimal(2)
+
+// The last place is rounded down.
 fn passes(writes: Size, pass_length: Int) -> Text {
-  Hundredths.units(100 * writes / pass_length).text().with_commas()
+  Passes.units(100 * writes / pass_length).text().with_commas()
 }
 
 data Column { heading: Text, cells: List<Text> }
@@ -84,14 +87,14 @@ pub fn describe_wafer(results: Study) -> Text {
 pub fn describe_workload(results: Study) -> Text {
   geometry = results.trial.geometry
   pages = (geometry.data_blocks * geometry.pages_per_block).with_noun("logical page")
-  (writes, targets) = match results.trial.workload {
+  (traffic, targets) = match results.trial.workload {
     :mixed(mix) =>
       ("{mix.hot_writes.text().without_trailing_zeros()}% of the writes", mix.hot_pages)
     :recorded(recorded) =>
       ("a trace of {recorded.pass_length().with_noun("page write")}", recorded.page_count)
   }
 
-  "{pages}, with {writes} going to {targets.with_commas()} of them"
+  "{pages}, with {traffic} going to {targets.with_commas()} of them"
 }
 
 pub fn text(results: Study) -> Text {

@@ -8,7 +8,7 @@ import ./recording { Recording }
 import ./replay { Outcome, Trial }
 import ./span { Span }
 import ./study { Study }
-import ./wafer { Hundredths, Wafer }
+import ./wafer { Millimeters, Wafer }
 import ./workload { Mix, Workload }
 
 // Two dies side by side, with two blocks each. A millimeter is 8 pixels in a map of its own.
@@ -111,9 +111,9 @@ pub fn Numbers.study(self) -> Study {
 pub fn square_dies(side: Int, blocks_per_die: Int, retired: [Int]) -> Study {
   layout = Wafer {
     diameter: 200,
-    edge: Hundredths.units(10_000 - 150 * side),
-    die_width: Hundredths.units(100 * side),
-    die_height: Hundredths.units(100 * side),
+    edge: Millimeters.units(10_000 - 150 * side),
+    die_width: Millimeters.units(100 * side),
+    die_height: Millimeters.units(100 * side),
     blocks_per_die,
   }
 

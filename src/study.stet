@@ -88,7 +88,7 @@ pub fn Request.run(self) -> Study {
   }
 
   data_blocks = @data_blocks()
-  writes = @demand.workload_for(u32(data_blocks * @pages_per_block))
+  load = @demand.workload_for(u32(data_blocks * @pages_per_block))
   sites = process.fabricate(@layout, @rating, @wafer_seed)
   limits = sites.map(site => site.limit)
   if survivors(limits, @initial_erases) < data_blocks { fail Problem.too_worn }
@@ -100,7 +100,7 @@ pub fn Request.run(self) -> Study {
     initial_erases: @initial_erases,
   }
 
-  trial = Trial { geometry, workload: writes, length: @length }
+  trial = Trial { geometry, workload: load, length: @length }
   levelings =
     @policies.map(chosen => Leveling { policy: chosen, nominal: @rating.nominal, gap: @gap })
   outcomes = cores.map(levelings, leveling => trial.run(leveling))

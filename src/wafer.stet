@@ -1,9 +1,8 @@
 // Lays dies out on a round wafer, and blocks out on a die.
 
 // The upper bound is far above any real wafer, and keeps the arithmetic exact.
-pub type Millimeters = Hundredths where 0 <= it <= 10_000
+pub type Millimeters = Decimal(2) where 0 <= it <= 10_000
 pub type Length = Millimeters where it > 0
-pub type Hundredths = Decimal(2)
 
 pub type BlocksPerDie = Int where 1 <= it <= 1_000_000_000
 

@@ -14,7 +14,7 @@ test "a die may touch the rim, but not reach into it" {
 type Diameter = Int where 1 <= it <= 60
 type Side = Int where 2 <= it <= 25
 
-fn millimeters(whole: Int) -> Length { Hundredths.units(100 * whole) }
+fn millimeters(whole: Int) -> Length { Millimeters.units(100 * whole) }
 
 fn is_on_wafer(left: F64, top: F64, width: F64, height: F64, radius: F64) -> Bool {
   [left, left + width].all(x => [top, top + height].all(y => x * x + y * y <= radius * radius))

@@ -47,8 +47,7 @@ pub fn Stream.next_page(edit self) -> Size {
   }
 }
 
-pub type Hundredths = Decimal(2)
-pub type Percent = Hundredths where 0 <= it <= 100
+pub type Percent = Decimal(2) where 0 <= it <= 100
 
 // 100 percent, in a Percent's units.
 pub const whole = 10_000
