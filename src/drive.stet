@@ -13,8 +13,12 @@ pub const min_spare_blocks = 3
 // An IdMap holds no more values than this.
 pub const max_pages = 4_294_967_295
 
-// The logical pages fill `data_blocks` blocks exactly, and the other blocks are spare. Any that the
-// initial erases retire are among the spare ones.
+// Returns how many pages the host can address. They fill the data blocks exactly.
+pub fn logical_pages_in(data_blocks: Size, pages_per_block: PagesPerBlock) -> Size {
+  data_blocks * pages_per_block
+}
+
+// The blocks beyond `data_blocks` are spare. Any that the initial erases retire are among those.
 pub data Geometry {
   limits: List<EraseLimit>,
   pages_per_block: PagesPerBlock,
@@ -24,6 +28,8 @@ pub data Geometry {
   where data_blocks + min_spare_blocks <= limits.size,
     limits.size * pages_per_block <= max_pages,
     data_blocks <= survivors(limits, initial_erases)
+
+pub fn Geometry.logical_pages(self) -> Size { logical_pages_in(@data_blocks, @pages_per_block) }
 
 // Returns how many blocks the initial erases retire.
 pub fn Geometry.retired_at_start(self) -> Size {
@@ -127,7 +133,7 @@ pub fn Drive.new(geometry: Geometry, leveling: Leveling) -> Drive {
   claim result.flash.is_cycled(geometry.initial_erases)
   claim result.losses.is_empty() and result.flash.retired.size == geometry.retired_at_start()
 
-  page_count = geometry.data_blocks * geometry.pages_per_block
+  page_count = geometry.logical_pages()
   used = Flash(geometry.limits, geometry.pages_per_block, page_count, geometry.initial_erases)
   ids = used.ids
   var drive = Drive {

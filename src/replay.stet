@@ -6,7 +6,7 @@ import ./workload { Workload }
 
 // All that the policies have in common. With no `length`, the stream goes on until the tenth loss.
 pub data Trial { geometry: Geometry, workload: Workload, length: Size? }
-  where workload.fits(geometry.data_blocks * geometry.pages_per_block)
+  where workload.fits(geometry.logical_pages())
 
 pub table Ending | text: Str {
   tenth_loss     | "tenth loss"

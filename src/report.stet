@@ -85,8 +85,7 @@ pub fn describe_wafer(results: Study) -> Text {
 }
 
 pub fn describe_workload(results: Study) -> Text {
-  geometry = results.trial.geometry
-  pages = (geometry.data_blocks * geometry.pages_per_block).with_noun("logical page")
+  pages = results.trial.geometry.logical_pages().with_noun("logical page")
   (traffic, targets) = match results.trial.workload {
     :mixed(mix) =>
       ("{mix.hot_writes.text().without_trailing_zeros()}% of the writes", mix.hot_pages)

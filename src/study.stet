@@ -1,6 +1,6 @@
 // Turns what the engineer asked for into a wafer, a drive and a workload, and runs each policy.
 import cores
-import ./drive { Geometry, max_pages, min_spare_blocks }
+import ./drive { Geometry, logical_pages_in, max_pages, min_spare_blocks }
 import ./endurance { Endurance }
 import ./flash { Block, PagesPerBlock, survivors }
 import ./policy { Leveling, Policy, WearGap }
@@ -88,7 +88,7 @@ pub fn Request.run(self) -> Study {
   }
 
   data_blocks = @data_blocks()
-  load = @demand.workload_for(u32(data_blocks * @pages_per_block))
+  load = @demand.workload_for(u32(logical_pages_in(data_blocks, @pages_per_block)))
   sites = process.fabricate(@layout, @rating, @wafer_seed)
   limits = sites.map(site => site.limit)
   if survivors(limits, @initial_erases) < data_blocks { fail Problem.too_worn }
