@@ -6,9 +6,10 @@ import io
 import system
 import ./figures
 import ./options { Options }
+import ./refusal { Refusal }
 import ./report
-import ./study { Problem, Study, TooManyPages }
-import ./trace_file { MalformedLine, NoWrites }
+import ./study { Study }
+import ./trace_file
 
 // The table comes first, so that a long run isn't wasted if the maps can't be saved.
 fn publish(results: Study, folder: Path) {
@@ -17,24 +18,20 @@ fn publish(results: Study, folder: Path) {
   for figure in figures.all(results) { io.save("{folder}/{figure.file_name}", figure.svg.xml()) }
 }
 
-fn run_study(given: Options) -> Study {
+fn read_trace(path: Path) -> List<u8> {
+  io.read(path) catch e { fail Refusal.unreadable_trace(e) }
+}
+
+fn run_study(given: Options) -> Study fails Refusal {
   file = given.trace else return given.request(none).run()
-  recorded = trace_file.parse(io.read(file.path()), given.trace_page_size())
+  recorded = trace_file.parse(read_trace(file.path()), given.trace_page_size())
   given.request(recorded).run()
 }
 
 fn main() -> u8 {
   given = cli.read<Options>("wearmap") catch e { return cli.report(e) }
-  results = run_study(given) catch e {
-    message: LogLine = match e {
-      Problem(problem) => problem.message
-      io.Error(reason) => "the trace can't be read: {reason}"
-      MalformedLine(line) => "line {line.number} of the trace: {line.flaw.message}"
-      NoWrites(_) => "the trace writes no page"
-      TooManyPages(pages) => system.unquoted_line(pages.message())
-    }
-
-    return cli.report(cli.invalid("wearmap", message))
+  results = run_study(given) catch refusal {
+    return cli.report(cli.invalid("wearmap", system.unquoted_line(refusal.message())))
   }
 
   publish(results, given.out.path()) catch e { return io.report(3, "wearmap: {e}") }

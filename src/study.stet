@@ -6,6 +6,7 @@ import ./flash { Block, PagesPerBlock, survivors }
 import ./policy { Leveling, Policy, WearGap }
 import ./process { Site }
 import ./recording { Recording }
+import ./refusal { Refusal }
 import ./replay { Outcome, Trial }
 import ./wafer { Wafer }
 import ./workload { Mix, Percent, Workload }
@@ -31,24 +32,6 @@ pub data Study { layout: Wafer, sites: List<Site>, trial: Trial, outcomes: List<
 
 pub fn Study.starts_used(self) -> Bool { @trial.geometry.initial_erases > 0 }
 
-pub table Problem | message: LogLine {
-  no_dies         | "no whole die fits on the wafer"
-  too_large       | "the wafer has more than 4,294,967,295 pages, which is too many to simulate"
-  too_few_spares  | "a drive needs at least 3 spare blocks, so raise --spare or add blocks"
-  no_data         | "no block is left for data, so lower --spare or add blocks"
-  no_hot_pages    | "there are hot writes but no hot page, so raise --hot-pages"
-  no_cold_pages   | "there are cold writes but no cold page, so lower --hot-pages"
-  too_worn        | "too few blocks survive to hold the data, so lower --initial-erases or raise --spare"
-}
-
-// A trace writes more distinct pages than the drive has logical ones.
-pub data TooManyPages { written: Size, logical: Size }
-
-pub fn TooManyPages.message(self) -> Text {
-  "the trace writes {@written.with_commas()} distinct pages, but the drive has only "
-    + @logical.with_noun("logical page")
-}
-
 pub fn Request.run(self) -> Study {
   claim if succeeds {
     result.layout == @layout
@@ -66,7 +49,7 @@ pub fn Request.run(self) -> Study {
   }
 
   // The initial erases are only refused if they leave fewer live blocks than the data fills.
-  claim if fails Problem.too_worn {
+  claim if fails Refusal.too_worn {
     spec sites = process.fabricate(@layout, @rating, @wafer_seed)
     sites.count(site => site.limit > @initial_erases)
       < sites.size * (10_000 - @spare.units) / 10_000
@@ -91,7 +74,7 @@ pub fn Request.run(self) -> Study {
   load = @demand.workload_for(u32(logical_pages_in(data_blocks, @pages_per_block)))
   sites = process.fabricate(@layout, @rating, @wafer_seed)
   limits = sites.map(site => site.limit)
-  if survivors(limits, @initial_erases) < data_blocks { fail Problem.too_worn }
+  if survivors(limits, @initial_erases) < data_blocks { fail Refusal.too_worn }
 
   geometry = Geometry {
     limits,
@@ -121,19 +104,10 @@ fn Demand.workload_for(self, logical_pages: u32) -> Workload {
   claim if self is :recorded(recorded) { fails == (recorded.page_count > logical_pages) }
 
   match self {
-    :mixed(hot_pages, hot_writes, seed) => {
-      mix = Mix(logical_pages, hot_pages, hot_writes, seed) catch e {
-        fail match e {
-          :no_hot_pages => Problem.no_hot_pages
-          :no_cold_pages => Problem.no_cold_pages
-        }
-      }
-
-      :mixed(mix)
-    }
+    :mixed(hot_pages, hot_writes, seed) => :mixed(Mix(logical_pages, hot_pages, hot_writes, seed))
     :recorded(recorded) => {
       if recorded.page_count > logical_pages {
-        fail TooManyPages { written: recorded.page_count, logical: logical_pages }
+        fail Refusal.too_many_pages(written: recorded.page_count, logical: logical_pages)
       }
 
       :recorded(recorded)
@@ -156,13 +130,13 @@ spec fn fits_the_wafer(blocks: [Block], sites: [Site], rating: Endurance) -> Boo
 // Returns how many blocks the logical pages fill, which is rounded down.
 fn Request.data_blocks(self) -> Size {
   dies = @layout.die_count()
-  if dies == 0 { fail Problem.no_dies }
+  if dies == 0 { fail Refusal.no_dies }
 
-  if i128(dies) * @layout.blocks_per_die * @pages_per_block > max_pages { fail Problem.too_large }
+  if i128(dies) * @layout.blocks_per_die * @pages_per_block > max_pages { fail Refusal.too_large }
 
   blocks = dies * @layout.blocks_per_die
   data_blocks = blocks * (workload.whole - @spare.units) / workload.whole
-  if data_blocks == 0 { fail Problem.no_data }
-  if blocks - data_blocks < min_spare_blocks { fail Problem.too_few_spares }
+  if data_blocks == 0 { fail Refusal.no_data }
+  if blocks - data_blocks < min_spare_blocks { fail Refusal.too_few_spares }
   data_blocks
 }

@@ -74,10 +74,8 @@ test "a trace may write every logical page, and no more" {
   expect Request { ..small(), demand: :recorded(full) }.run().trial.workload == :recorded(full)
 
   over = try Recording.of([Span { first: 500, end: 561 }, Span { first: 0, end: 40 }])
-  expect Request { ..small(), demand: :recorded(over), length: 0 }.run() fails TooManyPages {
-    written: 101,
-    logical: 100,
-  }
+  request = Request { ..small(), demand: :recorded(over), length: 0 }
+  expect request.run() fails :too_many_pages(written: 101, logical: 100)
 }
 
 test "a drive needs one data block and three spare ones, and no more" {

@@ -1,20 +1,10 @@
 // Reads the lines of a trace, each of which is `op,offset,length`.
 import ./recording { Recording }
+import ./refusal { Flaw, Refusal }
 import ./span { ByteCount, PageSize, Span }
 
-pub table Flaw | message: LogLine {
-  fields       | "expected op,offset,length"
-  op           | "the op has to be W, Write, R or Read"
-  offset       | "the offset has to be plain digits, from 0 to 10^15"
-  length       | "the length has to be plain digits, from 0 to 10^15"
-  comment      | "a comment can't hold a CR, so end each line with LF or CRLF"
-}
-
-pub data MalformedLine { number: Int, flaw: Flaw }
-pub data NoWrites {}
-
 pub fn parse(contents: [u8], page_size: PageSize) -> Recording {
-  Recording.of(writes_in(contents, page_size)) else fail NoWrites {}
+  Recording.of(writes_in(contents, page_size)) else fail Refusal.no_writes
 }
 
 const byte_order_mark = "\u{feff}"
@@ -23,7 +13,10 @@ const byte_order_mark = "\u{feff}"
 fn writes_in(contents: [u8], page_size: PageSize) -> List<Span> {
   var writes = List<Span>()
   for at, line in (contents.strip_prefix(byte_order_mark) else contents).lines() {
-    touched = parse_line(line, page_size) catch flaw { fail MalformedLine { number: at + 1, flaw } }
+    touched = parse_line(line, page_size) catch flaw {
+      fail Refusal.malformed_line(number: at + 1, flaw: flaw)
+    }
+
     if touched is some(pages) { writes.push(pages) }
   }
 

@@ -25,7 +25,7 @@ test "blank lines, comments and writes of no bytes do nothing" {
 test "a comment may hold any byte but a CR, which needs an LF after it" {
   others = List.filled_by(256, byte => u8(byte)).filter(byte => byte is not '\r' | '\n')
   expect pages_in(concat(["#", others, "\r\nW,70,1"])) == "7..8"
-  expect pages_in("W,70,1\n# the end\r") fails MalformedLine { number: 2, flaw: :comment }
+  expect pages_in("W,70,1\n# the end\r") fails :malformed_line(2, :comment)
 }
 
 test "a blank line may hold a CR" { expect pages_in("\r \r\r\nW,70,1\n\r") == "7..8" }
@@ -68,7 +68,7 @@ table Mistake  | line: Str                  | flaw: Flaw {
 
 test "the first malformed line is named, counting every line" {
   mistake = each(Mistake.all)
-  expected = MalformedLine { number: 5, flaw: mistake.flaw }
+  expected = Refusal.malformed_line(5, mistake.flaw)
   found = pages_in("# a trace\r\n\nR,0,1\nW,0,1\n{mistake.line}\nnonsense\n") catch malformed {
     expect malformed == expected
     return
@@ -79,7 +79,8 @@ test "the first malformed line is named, counting every line" {
 
 test "any bytes are either read or refused at one of their lines" (contents: List<u8>) {
   _ = writes_in(contents, 1) catch malformed {
-    expect 1 <= malformed.number <= contents.count(byte => byte == '\n') + 1
+    :malformed_line(number, _) = malformed else panic("only a line can be at fault")
+    expect 1 <= number <= contents.count(byte => byte == '\n') + 1
   }
 }
 

@@ -1,6 +1,7 @@
 // The stream of writes, which depends only on the workload.
 import random
 import ./recording { Player, Recording }
+import ./refusal { Refusal }
 
 pub type Workload = mixed(Mix) | recorded(Recording)
 
@@ -59,17 +60,14 @@ pub data Mix { hot_pages: Size, cold_pages: Size, hot_writes: Percent, seed: u64
     cold_pages > 0 or hot_writes == 100,
     hot_pages + cold_pages <= u32.max_value()
 
-// There are writes for a kind of page, and no page of that kind.
-pub type Unwritable = no_hot_pages | no_cold_pages
-
 // The number of hot pages is rounded down.
 pub fn Mix.new(pages: u32, hot_share: Percent, hot_writes: Percent, seed: u64) -> Mix {
   claim if succeeds { result.page_count() == pages }
 
   hot_pages = Int(pages) * hot_share.units / whole
   cold_pages = Int(pages) - hot_pages
-  if hot_pages == 0 and hot_writes > 0 { fail Unwritable.no_hot_pages }
-  if cold_pages == 0 and hot_writes < 100 { fail Unwritable.no_cold_pages }
+  if hot_pages == 0 and hot_writes > 0 { fail Refusal.no_hot_pages }
+  if cold_pages == 0 and hot_writes < 100 { fail Refusal.no_cold_pages }
   Mix { hot_pages, cold_pages, hot_writes, seed }
 }
 
